@@ -1,0 +1,29 @@
+# Notes
+
+## Open questions about the spec
+
+1. **What is "the required share of longer vehicles"?** We take it as a share of the bays on each
+   stretch: `require van 20%` means that at least 20% of a stretch's bays hold a van and its
+   maneuvering space. So a stretch with two bays needs one for a van. It could also mean a share
+   across the whole street, which would allow more short bays.
+2. **Can two vehicles share maneuvering space?** We assume not. Each has its own, which lies inside
+   the stretch and counts as occupied. A bay has to hold it too, so the comparison is like for like.
+3. **Is the end of a stretch a "neighbor"?** We assume so. A driver who pulls up stops at one end of
+   the gap, whether a vehicle, a driveway or the corner is there.
+4. **What does a driver do whose vehicle doesn't fit?** Drives on. Each gap or bay goes to the next
+   vehicle that fits it, however rare that vehicle is. So the figures are for a street that has
+   filled up from empty, and nobody leaves.
+
+## Rules that must always hold
+
+1. No vehicle or bay overlaps a driveway, or runs past the end of the curb.
+2. No vehicle stands in another vehicle, or in its maneuvering space.
+3. Occupied and wasted lengths add up exactly to the usable curb.
+4. The chances are exact and add up to 100%, and parking stops only when nothing more fits.
+5. Bays are recommended only if the required share of them hold the longer vehicles.
+6. Bays are recommended only if they park more cars than open curb does on average.
+
+## Other rules
+
+- Drivers stop on whole half meters. One who stops anywhere is equally likely to take each position
+  in the gap, including its two ends.
