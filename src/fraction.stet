@@ -1,0 +1,59 @@
+// Exact fractions of any size, which are never negative.
+import big { Nat }
+
+// It needn't be in lowest terms, so compare fractions by value, and not with `==`.
+pub data Fraction { numerator: Nat, denominator: Nat } where not denominator.is_zero()
+
+pub fn whole(n: Size) -> Nat {
+  claim result.value() == n
+
+  Nat.from_u64(u64(n))
+}
+
+// Divides by a number that's known to be a factor.
+pub fn divide_exactly(dividend: Nat, factor: Nat) -> Nat {
+  claim result.value() * factor.value() == dividend.value()
+
+  division = dividend.div_rem(factor) else panic("a factor is never 0")
+  if not division.remainder.is_zero() { panic("a factor leaves no remainder") }
+  division.quotient
+}
+
+pub fn Fraction.new(numerator: Size, denominator: Size = 1) -> Fraction {
+  require denominator > 0
+
+  Fraction { numerator: whole(numerator), denominator: whole(denominator) }
+}
+
+pub fn Fraction.times(self, other: Fraction) -> Fraction {
+  Fraction {
+    numerator: @numerator.mul(other.numerator),
+    denominator: @denominator.mul(other.denominator),
+  }
+}
+
+pub fn Fraction.is_above(self, other: Fraction) -> Bool {
+  claim result
+    == (@numerator.value() * other.denominator.value()
+      > other.numerator.value() * @denominator.value())
+
+  @numerator.mul(other.denominator).compare(other.numerator.mul(@denominator)) > 0
+}
+
+// Writes the fraction in lowest terms, as in "5/3" or "2".
+pub fn Fraction.exact_text(self) -> Text {
+  common = @numerator.gcd(@denominator)
+  numerator = divide_exactly(@numerator, common)
+  if common == @denominator { return "{numerator}" }
+  "{numerator}/{divide_exactly(@denominator, common)}"
+}
+
+// Writes the fraction with two decimal places. A tie goes to the even digit, so two lengths that
+// add up to a whole number of half meters still do so once they're rounded.
+pub fn Fraction.rounded_text(self) -> Text {
+  scaled = @numerator.mul(whole(100)).to_integer()
+  hundredths =
+    scaled.div_rounded(@denominator.to_integer(), :half_even) else panic("a denominator is never 0")
+  digits = hundredths.decimal().pad_start(3, '0')
+  "{digits[..digits.size - 2]}.{digits[digits.size - 2..]}"
+}
