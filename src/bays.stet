@@ -1,0 +1,82 @@
+// Painted bays: laying them out along a stretch, and how they fill up.
+import ./curb { Length }
+import ./outcomes { Outcomes, Possibility, empty, one_of, parked }
+import ./traffic { Percent, PositiveLength, Traffic, Vehicle }
+
+// At least this share of a stretch's bays have to hold the vehicle.
+pub data Requirement { vehicle: Vehicle, share: Percent }
+
+// What the authority is willing to paint.
+pub data Policy { bay_lengths: List<PositiveLength>, requirements: List<Requirement> }
+
+// Bays that are painted end to end from the start of a stretch.
+pub type Layout { pub readonly stretch_length: Length, pub readonly bays: List<PositiveLength> }
+  // The bays never run past the stretch, into a driveway or off the curb.
+  claim @bays.sum() <= @stretch_length
+
+// Returns none if the bays don't fit.
+pub fn Layout.of(stretch_length: Length, take bays: List<PositiveLength>) -> Layout? {
+  claim if result is some(layout) { layout.stretch_length == stretch_length }
+
+  var spare = stretch_length
+  for at, bay in bays {
+    invariant spare + bays[..at].sum() == stretch_length
+
+    if bay > spare { return none }
+    spare -= bay
+  }
+
+  Layout { stretch_length, bays }
+}
+
+// Paints as many bays of one length as there's room for.
+pub fn uniform_layout(stretch_length: Length, bay: PositiveLength) -> Layout {
+  claim result.stretch_length == stretch_length
+
+  Layout { stretch_length, bays: List.filled(stretch_length / bay, bay) }
+}
+
+// Each bay takes one vehicle, if any fits it.
+pub fn Layout.cars(self, traffic: Traffic) -> Size {
+  @bays.count(bay => traffic.vehicles.any(vehicle => traffic.fits(vehicle, bay)))
+}
+
+pub fn Layout.bays_holding(self, traffic: Traffic, vehicle: Vehicle) -> Size {
+  @bays.count(bay => traffic.fits(vehicle, bay))
+}
+
+// Returns how many of `bay_count` bays have to hold the vehicle. It rounds up.
+pub fn Requirement.bays_needed(self, bay_count: Size) -> Int { (bay_count * @share).ceil_div(100) }
+
+pub fn Layout.meets(self, traffic: Traffic, requirement: Requirement) -> Bool {
+  @bays_holding(traffic, requirement.vehicle) >= requirement.bays_needed(@bays.size)
+}
+
+// Returns how the whole stretch ends up, including any part that's left unpainted.
+pub fn Layout.fill(self, traffic: Traffic) -> Outcomes {
+  claim result.length == @stretch_length
+
+  var filled = empty(@stretch_length - @bays.sum())
+  for at, bay in @bays {
+    invariant filled.length == @stretch_length - @bays.sum() + @bays[..at].sum()
+
+    filled = filled.beside(fill_bay(traffic, bay))
+  }
+
+  filled
+}
+
+// A bay goes to the next vehicle that fits, and the rest of the bay is wasted.
+fn fill_bay(traffic: Traffic, bay: Length) -> Outcomes {
+  claim result.length == bay
+
+  arrivals = traffic.vehicles.filter(vehicle => traffic.fits(vehicle, bay)).map(vehicle => {
+    footprint = traffic.footprint(vehicle)
+    Possibility {
+      weight: vehicle.weight,
+      outcomes: parked(footprint).beside(empty(bay - footprint)),
+    }
+  })
+
+  if arrivals.is_empty() { empty(bay) } else { one_of(bay, arrivals) }
+}
