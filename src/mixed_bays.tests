@@ -1,0 +1,79 @@
+import ./bays { Requirement }
+import ./samples { family, town, van }
+import ./traffic { Percent, Vehicle }
+
+fn best_bays(policy: Policy, stretch_length: Length) -> List<PositiveLength>? {
+  best_layout(town, policy, stretch_length)?.bays
+}
+
+fn vans_need(share: Percent, bay_lengths: List<PositiveLength>) -> Policy {
+  Policy { bay_lengths, requirements: [Requirement { vehicle: van, share }] }
+}
+
+test "just enough bays are long" {
+  expect best_bays(vans_need(20, [11, 14]), 58) == [14, 11, 11, 11, 11]
+  expect best_bays(vans_need(21, [11, 14]), 61) == [14, 14, 11, 11, 11]
+}
+
+test "a bay is given up to meet the share" {
+  expect best_bays(vans_need(20, [11, 14]), 23) == [14]
+  expect best_bays(vans_need(0, [11, 14]), 23) == [11, 11]
+}
+
+test "there's no layout if no bay that fits can hold a van" {
+  expect best_bays(vans_need(20, [11, 13]), 100) is none
+  expect best_bays(vans_need(20, [11, 14]), 13) is none
+}
+
+test "a van's bay counts toward a shorter vehicle's share" {
+  requirements = [
+    Requirement { vehicle: family, share: 50 },
+    Requirement { vehicle: van, share: 25 },
+  ]
+  expect best_bays(Policy { bay_lengths: [14, 10, 11], requirements }, 45) == [14, 11, 10, 10]
+}
+
+test "spare curb lengthens the shortest bays first, and only where that helps" {
+  expect best_bays(vans_need(0, [10, 11, 12, 14]), 32) == [11, 11, 10]
+  expect best_bays(vans_need(0, [10, 11, 12, 14]), 38) == [14, 11, 11]
+}
+
+type Small = Int where 1 <= it <= 7
+type FewBays = List<Small> where it.size <= 3
+type FewShares = List<(Small, Percent)> where it.size <= 3
+type ShortCurb = Int where 0 <= it <= 24
+
+// Returns every choice of bays that fits, in whatever numbers.
+fn all_layouts(lengths: [Int], room: Int) -> List<List<Int>> {
+  bay = lengths.first() else return [[]]
+  var layouts = List<List<Int>>()
+  for count in 0..=room / bay {
+    for rest in all_layouts(lengths[1..], room - count * bay) {
+      layouts.push(List.filled(count, bay) + rest)
+    }
+  }
+
+  layouts
+}
+
+// Each share is for a vehicle of that length, which needs one more half meter to maneuver.
+fn is_acceptable(bays: [Int], shares: FewShares) -> Bool {
+  bays.all(bay => shares.any(((length, _)) => length < bay))
+    and shares.all(((length, share)) => 100 * bays.count(bay => length < bay) >= share * bays.size)
+}
+
+test "no acceptable layout has more bays" (chosen: FewBays, shares: FewShares, room: ShortCurb) {
+  requirements = shares.map(((length, share)) => {
+    Requirement { vehicle: Vehicle { name: "car", length, weight: 1 }, share }
+  })
+
+  vehicles = requirements.map(requirement => requirement.vehicle)
+  policy = Policy { bay_lengths: chosen.map(bay => PositiveLength(bay)), requirements }
+  found = best_layout(Traffic { vehicles, maneuvering_space: 1, pull_up: 0 }, policy, room)
+  bays = if found is some(layout) { layout.bays.map(bay => Int(bay)) } else { List<Int>() }
+
+  expect is_acceptable(bays, shares) and bays.all(bay => chosen.any(length => length == bay))
+  for other in all_layouts(chosen.map(bay => Int(bay)), room) {
+    if is_acceptable(other, shares) { expect other.size <= bays.size }
+  }
+}
