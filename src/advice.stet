@@ -1,0 +1,114 @@
+// Compares open curb with painted bays, and recommends one for each stretch.
+import ./bays { Layout, Policy, uniform_layout }
+import ./curb { Curb, Length, Span }
+import ./fraction { Fraction }
+import ./mixed_bays
+import ./open_curb
+import ./outcomes { Outcomes }
+import ./traffic { Traffic }
+
+// All that the authority supplies.
+pub data Street { curbs: List<Curb>, traffic: Traffic, policy: Policy }
+
+pub data Advice {
+  curb_name: Text,
+  stretch: Span,
+  open: Outcomes,
+  layouts: List<Layout>,  // These are the ones that were compared with open curb.
+  recommended: Layout?,   // This is none for open curb.
+}
+
+// Each required share of the bays is long enough for its vehicle, with room to maneuver.
+spec fn accommodates(street: Street, layout: Layout) -> Bool {
+  every requirement in street.policy.requirements {
+    needed = requirement.vehicle.length + street.traffic.maneuvering_space
+    100 * layout.bays.count(bay => bay >= needed) >= requirement.share * layout.bays.size
+  }
+}
+
+spec fn exceeds(cars: Int, mean: Fraction) -> Bool {
+  cars * mean.denominator.value() > mean.numerator.value()
+}
+
+// Returns the layout to paint, or none for open curb, which wins a tie since it costs nothing.
+// Of two layouts that park as many cars, the earlier wins.
+fn recommend(street: Street, layouts: [Layout], open_cars: Fraction) -> Layout? {
+  claim if result is some(chosen) {
+    layouts.has(chosen)
+      and accommodates(street, chosen)
+      and exceeds(chosen.cars(street.traffic), open_cars)
+  }
+
+  // Nothing better is passed over.
+  claim every other in layouts {
+    if accommodates(street, other) and exceeds(other.cars(street.traffic), open_cars) {
+      result is some(chosen) and chosen.cars(street.traffic) >= other.cars(street.traffic)
+    }
+  }
+
+  traffic = street.traffic
+  allowed = layouts.filter(layout => {
+    street.policy.requirements.all(requirement => layout.meets(traffic, requirement))
+  })
+
+  best = try allowed.max_by(layout => layout.cars(traffic))
+  if Fraction(best.cars(traffic)).is_above(open_cars) { best } else { none }
+}
+
+// Returns the best mix of bays, and then each chosen length by itself.
+fn layouts_to_compare(street: Street, stretch: Span) -> List<Layout> {
+  claim every layout in result { layout.stretch_length == stretch.length() }
+
+  var layouts = List<Layout>()
+  if mixed_bays.best_layout(street.traffic, street.policy, stretch.length()) is some(mixed) {
+    layouts.push(mixed)
+  }
+
+  for bay in street.policy.bay_lengths {
+    if bay <= stretch.length() { layouts.push_unique(uniform_layout(stretch.length(), bay)) }
+  }
+
+  layouts
+}
+
+// The advice accounts for just its own stretch, and any bays that it recommends are justified.
+spec fn is_sound(street: Street, advice: Advice) -> Bool {
+  advice.open.length == advice.stretch.length()
+    and (every layout in advice.layouts { layout.stretch_length == advice.stretch.length() })
+    and if advice.recommended is some(chosen) {
+      chosen.stretch_length == advice.stretch.length()
+        and accommodates(street, chosen)
+        and exceeds(chosen.cars(street.traffic), advice.open.mean_cars())
+    } else {
+      true
+    }
+}
+
+fn advise_stretch(street: Street, curb_name: Str, stretch: Span, open: Outcomes) -> Advice {
+  proved require open.length == stretch.length()
+  claim result.stretch == stretch and is_sound(street, result)
+
+  layouts = layouts_to_compare(street, stretch)
+  recommended = recommend(street, layouts, open.mean_cars())
+  Advice { curb_name, stretch, open, layouts, recommended }
+}
+
+// Returns 0 if driveways leave no stretch at all.
+pub fn Street.longest_stretch(self) -> Length {
+  @curbs.flat_map(curb => curb.stretches()).map(stretch => stretch.length()).max() else 0
+}
+
+// Returns advice for each stretch of each curb, in order.
+pub fn Street.advise(self) -> List<Advice> {
+  claim every advice in result { is_sound(self, advice) }
+
+  gaps = open_curb.fill_gaps(@traffic, @longest_stretch())
+  var all_advice = List<Advice>()
+  for curb in @curbs {
+    for stretch in curb.stretches() {
+      all_advice.push(advise_stretch(self, curb.name, stretch, gaps[stretch.length()]))
+    }
+  }
+
+  all_advice
+}
