@@ -1,0 +1,168 @@
+// Reads the authority's description of a street. README.md gives the format.
+import ./advice { Street }
+import ./bays { Policy, Requirement }
+import ./curb { Curb, Length, Span }
+import ./outcomes { Weight }
+import ./traffic { Percent, PositiveLength, Traffic, Vehicle }
+
+// `line` is none if the mistake is a line that's missing.
+pub data Mistake { line: Int?, message: Text }
+
+type BadLine { message: Text }
+
+table Keyword | word: Str  | operands: Str {
+  vehicle     | "vehicle"  | "NAME LENGTH WEIGHT"
+  maneuver    | "maneuver" | "LENGTH"
+  pull_up     | "pull-up"  | "PERCENT%"
+  bays        | "bays"     | "LENGTH..."
+  required    | "require"  | "VEHICLE PERCENT%"
+  curb        | "curb"     | "LENGTH NAME"
+  driveway    | "driveway" | "START END"
+}
+
+fn Keyword.usage(self) -> Text { "{@word} {@operands}" }
+
+// What has been read so far.
+type Draft {
+  vehicles: List<Vehicle> = [],
+  maneuvering_space: Length? = none,
+  pull_up: Percent? = none,
+  bay_lengths: List<PositiveLength> = [],
+  requirements: List<Requirement> = [],
+  curbs: List<Curb> = [],
+}
+
+pub fn parse(text: Str) -> Street {
+  var draft = Draft {}
+  for index, line in text.trim_prefix("\u{feff}").lines() {
+    (before_comment, _) = line.cut('#')
+    words = before_comment.words().list()
+    first = words.first() else continue
+    draft.add(read_keyword(first), words[1..]) catch e {
+      fail Mistake { line: index + 1, message: e.message }
+    }
+  }
+
+  draft.finish()
+}
+
+fn Draft.add(edit self, keyword: Keyword, operands: [Str]) {
+  match (keyword, operands) {
+    (:vehicle, [name, length, weight]) => @add_vehicle(name, length, weight)
+    (:maneuver, [length]) => {
+      if @maneuvering_space is not none { fail BadLine { message: "maneuver is given twice" } }
+      @maneuvering_space = read_length(length)
+    }
+    (:pull_up, [percent]) => {
+      if @pull_up is not none { fail BadLine { message: "pull-up is given twice" } }
+      @pull_up = read_percent(percent)
+    }
+    (:bays, [_, ..]) => for length in operands {
+      @bay_lengths.push_unique(read_positive_length(length))
+    }
+    (:required, [name, percent]) => @add_requirement(name, percent)
+    (:curb, [length, _, ..]) =>
+      @curbs.push(Curb { name: operands[1..].join(" "), length: read_positive_length(length) })
+    (:driveway, [start, end]) => @add_driveway(read_length(start), read_length(end))
+    else => fail BadLine { message: "expected \"{keyword.usage()}\"" }
+  }
+}
+
+fn Draft.add_vehicle(edit self, name: Str, length: Str, weight: Str) {
+  if @vehicles.any(vehicle => vehicle.name == name) {
+    fail BadLine { message: "there's already a vehicle named {name}" }
+  }
+
+  @vehicles.push(Vehicle {
+    name,
+    length: read_positive_length(length),
+    weight: read_weight(weight),
+  })
+}
+
+fn Draft.add_requirement(edit self, name: Str, percent: Str) {
+  vehicle = @vehicles.first_where(each => each.name == name)
+    else fail BadLine { message: "no vehicle above this line is named {name}" }
+  if @requirements.any(requirement => requirement.vehicle.name == name) {
+    fail BadLine { message: "there's already a required share for {name}" }
+  }
+
+  @requirements.push(Requirement { vehicle, share: read_percent(percent) })
+}
+
+fn Draft.add_driveway(edit self, start: Length, end: Length) {
+  edit curb = @curbs.last() else fail BadLine { message: "a driveway has to come after its curb" }
+  if start >= end {
+    fail BadLine { message: "a driveway has to end after it starts" }
+  }
+
+  if end > curb.length {
+    fail BadLine { message: "the driveway runs past the end of its curb" }
+  }
+
+  curb.driveways.push(Span { start, end })
+}
+
+// Nothing has a default, since a forgotten line would quietly change the recommendations.
+fn Draft.finish(self) -> Street {
+  if @vehicles.is_empty() { fail missing(:vehicle) }
+  maneuvering_space = @maneuvering_space else fail missing(:maneuver)
+  pull_up = @pull_up else fail missing(:pull_up)
+  if @bay_lengths.is_empty() { fail missing(:bays) }
+  if @requirements.is_empty() { fail missing(:required) }
+  if @curbs.is_empty() { fail missing(:curb) }
+
+  Street {
+    curbs: @curbs,
+    traffic: Traffic { vehicles: @vehicles, maneuvering_space, pull_up },
+    policy: Policy { bay_lengths: @bay_lengths.sorted(), requirements: @requirements },
+  }
+}
+
+fn missing(keyword: Keyword) -> Mistake {
+  Mistake { line: none, message: "a line is missing: \"{keyword.usage()}\"" }
+}
+
+fn read_keyword(word: Str) -> Keyword {
+  Keyword.all.first_where(keyword => keyword.word == word) else {
+    choices = Keyword.all.map(keyword => keyword.word).join(", ")
+    fail BadLine { message: "{word} isn't one of {choices}" }
+  }
+}
+
+// Reads half meters, as in "9", or meters, as in "4.5m".
+fn parse_length(word: Str) -> Length? {
+  meters = word.strip_suffix("m") else return Length.of(try word.parse_digits(10))
+  (whole_meters, places) = meters.cut('.')
+  half = match places {
+    none | some("0") => 0
+    some("5") => 1
+    else => return none
+  }
+
+  Length.of(2 * (try Size.of(try whole_meters.parse_digits(10))) + half)
+}
+
+fn read_length(word: Str) -> Length {
+  parse_length(word)
+    else fail BadLine { message: "{word} isn't a length in whole half meters, such as 9 or 4.5m" }
+}
+
+fn read_positive_length(word: Str) -> PositiveLength {
+  PositiveLength.of(read_length(word)) else fail BadLine { message: "this length can't be 0" }
+}
+
+fn read_weight(word: Str) -> Weight {
+  if word.parse_digits(10) is some(number) and Weight.of(number) is some(weight) { return weight }
+  fail BadLine { message: "{word} isn't a weight, which is a whole number from 1 up" }
+}
+
+fn parse_percent(word: Str) -> Percent? {
+  digits = try word.strip_suffix("%")
+  Percent.of(try digits.parse_digits(10))
+}
+
+fn read_percent(word: Str) -> Percent {
+  parse_percent(word)
+    else fail BadLine { message: "{word} isn't a whole percentage from 0% to 100%" }
+}

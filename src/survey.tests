@@ -1,0 +1,104 @@
+import ./samples { town, van }
+
+const sample = """
+  # A comment, and then a blank line.
+
+  vehicle small 8 30
+  vehicle family 4.5m 55  # This is 9 half meters.
+  vehicle van 6m 15
+  maneuver 2
+  pull-up 40%
+  bays 14 11 7.0m
+  require van 20%
+  curb 60m Elm Street, north side
+  driveway 40 24.5m
+  curb 30 Mill Lane
+  """
+
+fn mistake_in(text: Str) -> Mistake {
+  _ = parse(text) catch mistake { return mistake }
+  panic("the text was accepted")
+}
+
+// Returns the message for a line that's added to the sample.
+fn refusal(line: Str) -> Text {
+  mistake = mistake_in("{sample}\n{line}")
+  expect mistake.line == 13
+  mistake.message
+}
+
+test "reads each kind of line" {
+  elm = Curb {
+    name: "Elm Street, north side",
+    length: 120,
+    driveways: [Span { start: 40, end: 49 }],
+  }
+
+  expect parse(sample) == Street {
+    curbs: [elm, Curb { name: "Mill Lane", length: 30 }],
+    traffic: town,
+    policy: Policy {
+      bay_lengths: [11, 14],
+      requirements: [Requirement { vehicle: van, share: 20 }],
+    },
+  }
+}
+
+test "reads a file from Windows, with tabs" {
+  expect parse("\u{feff}" + sample.replace("\n", "\r\n").replace(" ", "\t")) == parse(sample)
+}
+
+test "refuses a length that isn't in whole half meters" {
+  word = each(
+    "4.5",
+    "4.25m",
+    "4.m",
+    ".5m",
+    "m",
+    "-2",
+    "9ft",
+    "9223372036854775807m",
+    "99999999999999999999",
+  )
+  expect refusal("bays {word}") == "{word} isn't a length in whole half meters, such as 9 or 4.5m"
+}
+
+test "refuses other numbers that are out of range" {
+  expect refusal(each("bays 0", "curb 0m Elm", "vehicle bike 0 1")) == "this length can't be 0"
+  expect refusal("vehicle bus 24 0") == "0 isn't a weight, which is a whole number from 1 up"
+  percent = each("101%", "20", "2.5%", "-1%")
+  expect refusal("require small {percent}") == "{percent} isn't a whole percentage from 0% to 100%"
+}
+
+test "a driveway has to lie on its own curb" {
+  expect parse("{sample}\ndriveway 0 30").curbs[1].driveways == [Span { start: 0, end: 30 }]
+  expect refusal("driveway 20 31") == "the driveway runs past the end of its curb"
+  expect refusal(each("driveway 20 20", "driveway 20 8")) == "a driveway has to end after it starts"
+  expect parse("driveway 1 2") fails Mistake {
+    line: 1,
+    message: "a driveway has to come after its curb",
+  }
+}
+
+test "refuses a line that contradicts an earlier one" {
+  expect refusal("maneuver 1") == "maneuver is given twice"
+  expect refusal("pull-up 1%") == "pull-up is given twice"
+  expect refusal("vehicle van 13 1") == "there's already a vehicle named van"
+  expect refusal("require van 5%") == "there's already a required share for van"
+}
+
+test "refuses a line that it doesn't understand" {
+  expect refusal("require bus 5%") == "no vehicle above this line is named bus"
+  expect refusal("curb 40") == `expected "curb LENGTH NAME"`
+  expect refusal("driveway 1 2 3") == `expected "driveway START END"`
+  expect refusal("kerb 40 Elm")
+    == "kerb isn't one of vehicle, maneuver, pull-up, bays, require, curb, driveway"
+}
+
+test "every kind of line is needed, but for driveways" {
+  lines = ["vehicle car 9 1", "maneuver 0", "pull-up 0%", "bays 9", "require car 0%", "curb 9 Elm"]
+  count = each(0..lines.size)
+  message = mistake_in(lines[..count].join("\n")).message
+  expect message == "a line is missing: \"{Keyword.all[count].usage()}\""
+  expect parse(lines.join("\n")).curbs.size == 1
+}
