@@ -1,0 +1,99 @@
+// Writes the advice for people to read. Lengths are printed in meters.
+import printf
+import unicode
+import ./advice { Advice, Street }
+import ./bays { Layout, Requirement }
+import ./curb { Length }
+import ./fraction { Fraction }
+import ./outcomes { Outcomes }
+import ./traffic { Traffic }
+
+// The bar for a chance of 100% has this many marks.
+const bar_width = 40
+
+pub fn write(street: Street, all_advice: [Advice]) -> Text {
+  all_advice.map(advice => stretch_section(street, advice)).join("\n")
+}
+
+fn stretch_section(street: Street, advice: Advice) -> Text {
+  stretch = advice.stretch
+  name = printf.replace_control_chars(advice.curb_name)
+  place = "{name}: {meters(stretch.start)} to {meters(stretch.end)}"
+  parts = [
+    heading("{place} ({meters(stretch.length())} usable)"),
+    distribution_table(advice.open),
+    comparison_table(street, advice),
+    "Recommended: {recommendation(advice)}\n",
+  ]
+  parts.join("\n")
+}
+
+fn heading(title: Str) -> Text { "== {title} ==\n" }
+
+fn recommendation(advice: Advice) -> Text {
+  if advice.recommended is some(layout) { return "paint {layout_name(layout)}" }
+  "open curb, as no layout both meets the required shares and parks more"
+}
+
+fn distribution_table(open: Outcomes) -> Text {
+  var rows: List<List<Text>> = [["Cars on open curb", "Chance"]]
+  for (cars, chance) in open.distribution() { rows.push(["{cars}", percent(chance), bar(chance)]) }
+  unicode.format_table(rows, [:right, :right])
+}
+
+// A mark is drawn if the chance reaches past its middle.
+fn bar(chance: Fraction) -> Text {
+  var marks = ""
+  while chance.is_above(Fraction(2 * marks.size + 1, 2 * bar_width)) { marks.push('#') }
+  marks
+}
+
+fn comparison_table(street: Street, advice: Advice) -> Text {
+  requirements = street.policy.requirements
+  titles =
+    requirements.map(requirement => "Bays for {requirement.vehicle.name} ({requirement.share}%)")
+  var rows: List<List<Text>> = [average_titles() + titles, averages("open curb", advice.open)]
+  for layout in advice.layouts {
+    shares = requirements.map(requirement => share_cell(street.traffic, layout, requirement))
+    rows.push(averages(layout_name(layout), layout.fill(street.traffic)) + shares)
+  }
+
+  averages_table(rows)
+}
+
+fn averages_table(rows: [List<Text>]) -> Text {
+  unicode.format_table(rows, [:left, :right, :right, :right])
+}
+
+fn average_titles() -> List<Text> { ["On average", "Cars", "Occupied", "Wasted"] }
+
+fn averages(name: Str, outcomes: Outcomes) -> List<Text> {
+  meters_per_unit = Fraction(1, 2)
+  [
+    name,
+    outcomes.mean_cars().rounded_text(),
+    "{outcomes.mean_occupied().times(meters_per_unit).rounded_text()} m",
+    "{outcomes.mean_wasted().times(meters_per_unit).rounded_text()} m",
+  ]
+}
+
+fn share_cell(traffic: Traffic, layout: Layout, requirement: Requirement) -> Text {
+  holding = "{layout.bays_holding(traffic, requirement.vehicle)} of {layout.bays.size}"
+  if layout.meets(traffic, requirement) { holding } else { "{holding}, too few" }
+}
+
+// As in "1 x 7 m + 4 x 5.5 m".
+fn layout_name(layout: Layout) -> Text {
+  layout.bays.chunks_by(bay => bay).map(run => "{run.size} x {meters(run[0])}").join(" + ")
+}
+
+pub fn meters(length: Length) -> Text {
+  if length % 2 == 0 { "{length / 2} m" } else { "{length / 2}.5 m" }
+}
+
+// Rounding never makes a chance look impossible or certain.
+fn percent(chance: Fraction) -> Text {
+  if Fraction(1, 10_000).is_above(chance) { return "<0.01%" }
+  if chance.is_above(Fraction(9_999, 10_000)) and Fraction(1).is_above(chance) { return ">99.99%" }
+  "{chance.times(Fraction(100)).rounded_text()}%"
+}
