@@ -28,3 +28,17 @@ open curb            4.02   22.23 m   5.27 m
 3 x 7 m              3.00   16.72 m  10.78 m  3 of 3
 
 Recommended: open curb, as no layout both meets the required shares and parks more
+
+== Whole street: 2 stretches (56.5 m usable) ==
+
+Cars on open curb  Chance
+                5  <0.01%
+                6   0.56%
+                7  11.05%  ####
+                8  52.05%  #####################
+                9  32.01%  #############
+               10   4.32%  ##
+
+On average      Cars  Occupied   Wasted
+open curb       8.28   45.78 m  10.72 m
+as recommended  9.02   49.10 m   7.40 m

@@ -4,19 +4,23 @@ import ./curb { Curb, Length, Span }
 import ./fraction { Fraction }
 import ./mixed_bays
 import ./open_curb
-import ./outcomes { Outcomes }
+import ./outcomes { Outcomes, empty }
 import ./traffic { Traffic }
 
 // All that the authority supplies.
 pub data Street { curbs: List<Curb>, traffic: Traffic, policy: Policy }
 
-pub data Advice {
-  curb_name: Text,
-  stretch: Span,
-  open: Outcomes,
-  layouts: List<Layout>,  // These are the ones that were compared with open curb.
-  recommended: Layout?,   // This is none for open curb.
+pub type Advice {
+  pub readonly curb_name: Text,
+  pub readonly stretch: Span,
+  pub readonly open: Outcomes,
+  pub readonly layouts: List<Layout>,  // These are the ones that were compared with open curb.
+  pub readonly recommended: Layout?,   // This is none for open curb.
 }
+  // Every option accounts for just this stretch, and for all of it.
+  claim @open.length == @stretch.length()
+  claim every layout in @layouts { layout.stretch_length == @stretch.length() }
+  claim if @recommended is some(chosen) { chosen.stretch_length == @stretch.length() }
 
 // Each required share of the bays is long enough for its vehicle, with room to maneuver.
 spec fn accommodates(street: Street, layout: Layout) -> Bool {
@@ -71,22 +75,14 @@ fn layouts_to_compare(street: Street, stretch: Span) -> List<Layout> {
   layouts
 }
 
-// The advice accounts for just its own stretch, and any bays that it recommends are justified.
-spec fn is_sound(street: Street, advice: Advice) -> Bool {
-  advice.open.length == advice.stretch.length()
-    and (every layout in advice.layouts { layout.stretch_length == advice.stretch.length() })
-    and if advice.recommended is some(chosen) {
-      chosen.stretch_length == advice.stretch.length()
-        and accommodates(street, chosen)
-        and exceeds(chosen.cars(street.traffic), advice.open.mean_cars())
-    } else {
-      true
-    }
+spec fn is_justified(street: Street, advice: Advice) -> Bool {
+  chosen = advice.recommended else return true
+  accommodates(street, chosen) and exceeds(chosen.cars(street.traffic), advice.open.mean_cars())
 }
 
 fn advise_stretch(street: Street, curb_name: Str, stretch: Span, open: Outcomes) -> Advice {
   proved require open.length == stretch.length()
-  claim result.stretch == stretch and is_sound(street, result)
+  claim result.stretch == stretch and is_justified(street, result)
 
   layouts = layouts_to_compare(street, stretch)
   recommended = recommend(street, layouts, open.mean_cars())
@@ -100,7 +96,7 @@ pub fn Street.longest_stretch(self) -> Length {
 
 // Returns advice for each stretch of each curb, in order.
 pub fn Street.advise(self) -> List<Advice> {
-  claim every advice in result { is_sound(self, advice) }
+  claim every advice in result { is_justified(self, advice) }
 
   gaps = open_curb.fill_gaps(@traffic, @longest_stretch())
   var all_advice = List<Advice>()
@@ -111,4 +107,28 @@ pub fn Street.advise(self) -> List<Advice> {
   }
 
   all_advice
+}
+
+// How the whole street ends up if it's all left open, and if the advice is followed.
+pub data Totals { open: Outcomes, recommended: Outcomes }
+
+pub fn totals(traffic: Traffic, all_advice: [Advice]) -> Totals {
+  claim result.open.length == usable_length(all_advice)
+  claim result.recommended.length == usable_length(all_advice)
+
+  var open = empty(0), recommended = empty(0)
+  for advice in all_advice {
+    open = open.beside(advice.open)
+    recommended = recommended.beside(advice.outcomes_if_followed(traffic))
+  }
+
+  Totals { open, recommended }
+}
+
+spec fn usable_length(all_advice: [Advice]) -> Int {
+  all_advice.sum(advice => advice.stretch.end - advice.stretch.start)
+}
+
+fn Advice.outcomes_if_followed(self, traffic: Traffic) -> Outcomes {
+  if @recommended is some(layout) { layout.fill(traffic) } else { @open }
 }

@@ -47,3 +47,14 @@ test "each stretch of each curb gets its own advice" {
   expect all_advice.map(advice => "{advice.curb_name} {advice.stretch.start} {advice.open.length}")
     == ["north 0 25", "north 35 25", "south 0 40"]
 }
+
+test "the totals follow each stretch's own recommendation" {
+  // Bays win on the stretch of 58, and open curb on the one of 55.
+  curbs = [Curb { name: "Elm", length: 122, driveways: [Span { start: 58, end: 67 }] }]
+  all_advice = Street { curbs, traffic: town, policy: policy([11, 14], 20) }.advise()
+  whole = totals(town, all_advice)
+  expect whole.open.length == 113
+  expect whole.open.distribution().map(((cars, _)) => cars) == [5, 6, 7, 8, 9, 10]
+  expect whole.recommended.distribution().map(((cars, chance)) => (cars - 5, chance.exact_text()))
+    == all_advice[1].open.distribution().map(((cars, chance)) => (cars, chance.exact_text()))
+}

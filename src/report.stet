@@ -1,7 +1,7 @@
 // Writes the advice for people to read. Lengths are printed in meters.
 import printf
 import unicode
-import ./advice { Advice, Street }
+import ./advice { Advice, Street, totals }
 import ./bays { Layout, Requirement }
 import ./curb { Length }
 import ./fraction { Fraction }
@@ -12,7 +12,24 @@ import ./traffic { Traffic }
 const bar_width = 40
 
 pub fn write(street: Street, all_advice: [Advice]) -> Text {
-  all_advice.map(advice => stretch_section(street, advice)).join("\n")
+  var sections = all_advice.map(advice => stretch_section(street, advice))
+  sections.push(street_section(street, all_advice))
+  sections.join("\n")
+}
+
+fn street_section(street: Street, all_advice: [Advice]) -> Text {
+  whole = totals(street.traffic, all_advice)
+  stretches = all_advice.size.with_noun("stretch", "stretches")
+  parts = [
+    heading("Whole street: {stretches} ({meters(whole.open.length)} usable)"),
+    distribution_table(whole.open),
+    averages_table([
+      average_titles(),
+      averages("open curb", whole.open),
+      averages("as recommended", whole.recommended),
+    ]),
+  ]
+  parts.join("\n")
 }
 
 fn stretch_section(street: Street, advice: Advice) -> Text {

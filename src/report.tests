@@ -33,3 +33,8 @@ test "a stretch that's too short for any vehicle is all wasted" {
 test "a name can't send escapes to the terminal" {
   expect not report_on([Curb { name: "Elm\u{1b}[2J", length: 20 }]).contains("\u{1b}")
 }
+
+test "a street that's all driveway still gets a report" {
+  blocked = Curb { name: "Yard", length: 9, driveways: [curb.Span { start: 0, end: 9 }] }
+  expect report_on([blocked]).starts_with("== Whole street: 0 stretches (0 m usable) ==\n")
+}
