@@ -8,6 +8,7 @@ import ./survey
 // Compares open curb with painted bays, for each stretch of a street.
 data Options {
   file: cli.File?,  // the street's description, or else standard input
+  exact: Bool,      // print fractions in place of rounded numbers
 }
 
 Options is cli.Cli { file as "FILE" }
@@ -27,7 +28,7 @@ fn main() -> u8 {
     return report_error(1, "{place}{mistake.message}")
   }
 
-  output = report.write(street, street.advise())
+  output = report.write(street, street.advise(), if options.exact { :exact } else { :rounded })
   io.with_stdout(print => print(output)) catch e {
     return report_error(3, "the output is incomplete: {e.text()}")
   }

@@ -45,3 +45,15 @@ test "a reader that goes away ends the tool with 141" with scenarios {
     expect process.wait_for_exit(1m) == 141
   })
 }
+
+// The first car has 11 positions, and only the two at the ends leave room for another.
+test "--exact prints fractions" with scenarios {
+  street = "vehicle car 9 1\nmaneuver 1\npull-up 0%\nbays 10\nrequire car 100%\ncurb 20 Short Row"
+  with_tool(() => {
+    output = run_command("--exact", input: street).stdout
+    lines = output.lines().map(line => line.words().list().join(" "))
+    expect lines.has("2 2/11 #######")
+    expect lines.has("open curb 13/11 65/11 m 45/11 m")
+    expect lines.has("2 x 5 m 2 10 m 0 m 2 of 2")
+  })
+}

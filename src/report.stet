@@ -11,35 +11,44 @@ import ./traffic { Traffic }
 // The bar for a chance of 100% has this many marks.
 const bar_width = 40
 
-pub fn write(street: Street, all_advice: [Advice]) -> Text {
-  var sections = all_advice.map(advice => stretch_section(street, advice))
-  sections.push(street_section(street, all_advice))
+pub type Precision = rounded | exact
+
+fn Precision.write(self, number: Fraction) -> Text {
+  match self {
+    :rounded => number.rounded_text()
+    :exact => number.exact_text()
+  }
+}
+
+pub fn write(street: Street, all_advice: [Advice], precision: Precision) -> Text {
+  var sections = all_advice.map(advice => stretch_section(street, advice, precision))
+  sections.push(street_section(street, all_advice, precision))
   sections.join("\n")
 }
 
-fn street_section(street: Street, all_advice: [Advice]) -> Text {
+fn street_section(street: Street, all_advice: [Advice], precision: Precision) -> Text {
   whole = totals(street.traffic, all_advice)
   stretches = all_advice.size.with_noun("stretch", "stretches")
   parts = [
     heading("Whole street: {stretches} ({meters(whole.open.length)} usable)"),
-    distribution_table(whole.open),
+    distribution_table(whole.open, precision),
     averages_table([
       average_titles(),
-      averages("open curb", whole.open),
-      averages("as recommended", whole.recommended),
+      averages("open curb", whole.open, precision),
+      averages("as recommended", whole.recommended, precision),
     ]),
   ]
   parts.join("\n")
 }
 
-fn stretch_section(street: Street, advice: Advice) -> Text {
+fn stretch_section(street: Street, advice: Advice, precision: Precision) -> Text {
   stretch = advice.stretch
   name = printf.replace_control_chars(advice.curb_name)
   place = "{name}: {meters(stretch.start)} to {meters(stretch.end)}"
   parts = [
     heading("{place} ({meters(stretch.length())} usable)"),
-    distribution_table(advice.open),
-    comparison_table(street, advice),
+    distribution_table(advice.open, precision),
+    comparison_table(street, advice, precision),
     "Recommended: {recommendation(advice)}\n",
   ]
   parts.join("\n")
@@ -52,9 +61,13 @@ fn recommendation(advice: Advice) -> Text {
   "open curb, as no layout both meets the required shares and parks more"
 }
 
-fn distribution_table(open: Outcomes) -> Text {
+fn distribution_table(open: Outcomes, precision: Precision) -> Text {
   var rows: List<List<Text>> = [["Cars on open curb", "Chance"]]
-  for (cars, chance) in open.distribution() { rows.push(["{cars}", percent(chance), bar(chance)]) }
+  for (cars, chance) in open.distribution() {
+    shown = if precision is :exact { chance.exact_text() } else { percent(chance) }
+    rows.push(["{cars}", shown, bar(chance)])
+  }
+
   unicode.format_table(rows, [:right, :right])
 }
 
@@ -65,14 +78,17 @@ fn bar(chance: Fraction) -> Text {
   marks
 }
 
-fn comparison_table(street: Street, advice: Advice) -> Text {
+fn comparison_table(street: Street, advice: Advice, precision: Precision) -> Text {
   requirements = street.policy.requirements
   titles =
     requirements.map(requirement => "Bays for {requirement.vehicle.name} ({requirement.share}%)")
-  var rows: List<List<Text>> = [average_titles() + titles, averages("open curb", advice.open)]
+  var rows: List<List<Text>> = [
+    average_titles() + titles,
+    averages("open curb", advice.open, precision),
+  ]
   for layout in advice.layouts {
     shares = requirements.map(requirement => share_cell(street.traffic, layout, requirement))
-    rows.push(averages(layout_name(layout), layout.fill(street.traffic)) + shares)
+    rows.push(averages(layout_name(layout), layout.fill(street.traffic), precision) + shares)
   }
 
   averages_table(rows)
@@ -84,13 +100,13 @@ fn averages_table(rows: [List<Text>]) -> Text {
 
 fn average_titles() -> List<Text> { ["On average", "Cars", "Occupied", "Wasted"] }
 
-fn averages(name: Str, outcomes: Outcomes) -> List<Text> {
+fn averages(name: Str, outcomes: Outcomes, precision: Precision) -> List<Text> {
   meters_per_unit = Fraction(1, 2)
   [
     name,
-    outcomes.mean_cars().rounded_text(),
-    "{outcomes.mean_occupied().times(meters_per_unit).rounded_text()} m",
-    "{outcomes.mean_wasted().times(meters_per_unit).rounded_text()} m",
+    precision.write(outcomes.mean_cars()),
+    "{precision.write(outcomes.mean_occupied().times(meters_per_unit))} m",
+    "{precision.write(outcomes.mean_wasted().times(meters_per_unit))} m",
   ]
 }
 

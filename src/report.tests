@@ -9,7 +9,7 @@ fn street_of(curbs: List<Curb>) -> Street {
 
 fn report_on(curbs: List<Curb>) -> Text {
   street = street_of(curbs)
-  write(street, street.advise())
+  write(street, street.advise(), :rounded)
 }
 
 test "only a certainty is printed as 100%, and no chance as 0%" {
