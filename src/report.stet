@@ -63,13 +63,24 @@ fn recommendation(advice: Advice) -> Text {
 
 fn distribution_table(open: Outcomes, precision: Precision) -> Text {
   var rows: List<List<Text>> = [["Cars on open curb", "Chance"]]
-  for (cars, chance) in open.distribution() {
-    shown = if precision is :exact { chance.exact_text() } else { percent(chance) }
-    rows.push(["{cars}", shown, bar(chance)])
+
+  // A long curb has dozens of tiny chances at each end, so each run of them shares one row.
+  for run in open.distribution().chunks_by(((_, chance)) => is_tiny(chance)) {
+    if precision is :rounded and run.size > 1 and is_tiny(run[0].1) {
+      rows.push(["each of {run[0].0} to {run[run.size - 1].0}", percent(run[0].1)])
+      continue
+    }
+
+    for (cars, chance) in run {
+      shown = if precision is :exact { chance.exact_text() } else { percent(chance) }
+      rows.push(["{cars}", shown, bar(chance)])
+    }
   }
 
   unicode.format_table(rows, [:right, :right])
 }
+
+fn is_tiny(chance: Fraction) -> Bool { Fraction(1, 10_000).is_above(chance) }
 
 // A mark is drawn if the chance reaches past its middle.
 fn bar(chance: Fraction) -> Text {
@@ -126,7 +137,7 @@ pub fn meters(length: Length) -> Text {
 
 // Rounding never makes a chance look impossible or certain.
 fn percent(chance: Fraction) -> Text {
-  if Fraction(1, 10_000).is_above(chance) { return "<0.01%" }
+  if is_tiny(chance) { return "<0.01%" }
   if chance.is_above(Fraction(9_999, 10_000)) and Fraction(1).is_above(chance) { return ">99.99%" }
   "{chance.times(Fraction(100)).rounded_text()}%"
 }

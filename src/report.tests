@@ -38,3 +38,10 @@ test "a street that's all driveway still gets a report" {
   blocked = Curb { name: "Yard", length: 9, driveways: [curb.Span { start: 0, end: 9 }] }
   expect report_on([blocked]).starts_with("== Whole street: 0 stretches (0 m usable) ==\n")
 }
+
+test "tiny chances share a row, unless the report is exact" {
+  street = street_of([Curb { name: "Elm", length: 160 }])
+  open = street.advise()[0].open
+  expect distribution_table(open, :rounded).contains("each of 7 to 8  <0.01%\n")
+  expect distribution_table(open, :exact).lines().size == 1 + open.distribution().size
+}
