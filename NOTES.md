@@ -27,3 +27,15 @@
 
 - Drivers stop on whole half meters. One who stops anywhere is equally likely to take each position
   in the gap, including its two ends.
+- The layout that parks most is chosen, so the only thing that makes bays longer is a required
+  share. To keep bays from suiting just the smallest cars, require a share for the common car too.
+- A bay that holds a longer vehicle counts toward a shorter vehicle's required share as well.
+- Open curb wins a tie with bays, since it needs no paint. The comparison is exact, so bays can win
+  by a margin that's too small to show in the rounded report.
+- Curb that's left over from the mixed layout lengthens its shortest bays, where that lets another
+  kind of vehicle use them.
+- A bay that's too short for every vehicle parks nothing. It's shown, but never recommended.
+- Driveways may overlap and come in any order. One that runs past the end of its curb is refused.
+- Percentages in the input are whole numbers. A `require` line comes after its vehicle.
+- Printed numbers have two places, and a tie rounds to the even digit, so that the printed lengths
+  add up too. A chance is never rounded to 0% or 100%, and chances below 0.01% share a row.
