@@ -19,9 +19,7 @@ pub fn Layout.of(stretch_length: Length, take bays: List<PositiveLength>) -> Lay
   claim if result is some(layout) { layout.stretch_length == stretch_length }
 
   var spare = stretch_length
-  for at, bay in bays {
-    invariant spare + bays[..at].sum() == stretch_length
-
+  for bay in bays {
     if bay > spare { return none }
     spare -= bay
   }

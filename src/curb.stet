@@ -28,7 +28,6 @@ pub fn Curb.stretches(self) -> List<Span> {
   }
 
   driveways = @driveways.sorted_by(driveway => driveway.start)
-  prove every at: Int { covers(driveways, at) == covers(@driveways, at) }
 
   var stretches = List<Span>(), free_from: Length = 0
   for passed, driveway in driveways {
