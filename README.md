@@ -63,7 +63,8 @@ take under a second, and for 300 of them 45 s. It warns before a run that's like
 
 Proved, for every input:
 
-- The stretches are exactly the curb that isn't driveway, and none overlaps another.
+- The stretches are exactly the curb that isn't driveway, none overlaps another, and each gets
+  its own advice.
 - On open curb or in bays, the occupied and wasted lengths add up exactly to the stretch, and in the
   totals to the sum of the stretches. The chances add up to exactly 100%.
 - A layout's bays never add up to more than their stretch.
@@ -77,6 +78,6 @@ Only tested:
   itself, and that parking goes on until nothing fits. These are compared with a model that parks
   one car at a time, with cases worked by hand, and with Flory's result for pairs on a chain.
 - That the mixed layout has the most bays possible, which is compared with trying every layout.
-- That every stretch is reported, reading the street, and rounding and printing the report.
+- Reading the street, and rounding and printing the report.
 
 Checked as it runs: dividing by a common factor leaves no remainder.

@@ -18,7 +18,7 @@ pub type Advice {
   pub readonly recommended: Layout?,   // This is none for open curb.
 }
   // Every option accounts for just this stretch, and for all of it.
-  claim @open.length == @stretch.length()
+  claim @open.length == @stretch.end - @stretch.start
   claim every layout in @layouts { layout.stretch_length == @stretch.length() }
   claim if @recommended is some(chosen) { chosen.stretch_length == @stretch.length() }
 
@@ -96,6 +96,7 @@ pub fn Street.longest_stretch(self) -> Length {
 
 // Returns advice for each stretch of each curb, in order.
 pub fn Street.advise(self) -> List<Advice> {
+  claim result.map(advice => advice.stretch) == @curbs.flat_map(curb => curb.stretches())
   claim every advice in result { is_justified(self, advice) }
 
   gaps = open_curb.fill_gaps(@traffic, @longest_stretch())

@@ -36,6 +36,10 @@ pub fn uniform_layout(stretch_length: Length, bay: PositiveLength) -> Layout {
 
 // Each bay takes one vehicle, if any fits it.
 pub fn Layout.cars(self, traffic: Traffic) -> Size {
+  claim result == @bays.count(bay => {
+    any vehicle in traffic.vehicles { vehicle.length + traffic.maneuvering_space <= bay }
+  })
+
   @bays.count(bay => traffic.vehicles.any(vehicle => traffic.fits(vehicle, bay)))
 }
 

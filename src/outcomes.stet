@@ -124,6 +124,10 @@ pub fn Outcomes.distribution(self) -> List<(Int, Fraction)> {
 }
 
 pub fn Outcomes.mean_cars(self) -> Fraction {
+  claim result.numerator.value()
+    == range_list(0, @cases.size).sum(cars => cars * @cases[cars].value())
+  claim result.denominator == @total
+
   var all_cars = whole(0)
   for cars, count in @cases { all_cars = all_cars.add(count.mul(whole(cars))) }
   @per_case(all_cars)
