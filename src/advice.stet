@@ -21,6 +21,8 @@ pub type Advice {
   claim @open.length == @stretch.end - @stretch.start
   claim every layout in @layouts { layout.stretch_length == @stretch.length() }
   claim if @recommended is some(chosen) { chosen.stretch_length == @stretch.length() }
+  // What's recommended is one of the layouts that the report shows.
+  claim if @recommended is some(chosen) { @layouts.has(chosen) }
 
 // Each required share of the bays is long enough for its vehicle, with room to maneuver.
 spec fn accommodates(street: Street, layout: Layout) -> Bool {
@@ -80,9 +82,20 @@ spec fn is_justified(street: Street, advice: Advice) -> Bool {
   accommodates(street, chosen) and exceeds(chosen.cars(street.traffic), advice.open.mean_cars())
 }
 
+// If a compared layout passes both tests, the advice is to paint one that parks at least as many.
+spec fn passes_over_nothing(street: Street, advice: Advice) -> Bool {
+  every other in advice.layouts {
+    cars = other.cars(street.traffic)
+    if accommodates(street, other) and exceeds(cars, advice.open.mean_cars()) {
+      advice.recommended is some(chosen) and chosen.cars(street.traffic) >= cars
+    }
+  }
+}
+
 fn advise_stretch(street: Street, curb_name: Str, stretch: Span, open: Outcomes) -> Advice {
   proved require open.length == stretch.length()
   claim result.stretch == stretch and is_justified(street, result)
+  claim passes_over_nothing(street, result)
 
   layouts = layouts_to_compare(street, stretch)
   recommended = recommend(street, layouts, open.mean_cars())
@@ -98,6 +111,7 @@ pub fn Street.longest_stretch(self) -> Length {
 pub fn Street.advise(self) -> List<Advice> {
   claim result.map(advice => advice.stretch) == @curbs.flat_map(curb => curb.stretches())
   claim every advice in result { is_justified(self, advice) }
+  claim every advice in result { passes_over_nothing(self, advice) }
 
   gaps = open_curb.fill_gaps(@traffic, @longest_stretch())
   var all_advice = List<Advice>()

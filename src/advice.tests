@@ -28,6 +28,12 @@ test "open curb wins a tie" {
   expect advice_for(Traffic { ..tidy, pull_up: 99 }, eleven, 110).recommended?.bays.size == 10
 }
 
+test "the mix wins a tie with bays of one length, since more drivers can use it" {
+  advice = advice_for(town, policy([11, 14], 0), 58)
+  expect advice.layouts.map(layout => layout.cars(town)) == [5, 5, 4]
+  expect advice.recommended?.bays == [14, 11, 11, 11, 11]
+}
+
 test "bays that no vehicle fits are never recommended" {
   expect advice_for(town, policy([5], 0), 60).recommended is none
 }
