@@ -24,12 +24,8 @@ pub type Advice {
   // What's recommended is one of the layouts that the report shows.
   claim if @recommended is some(chosen) { @layouts.has(chosen) }
 
-// Each required share of the bays is long enough for its vehicle, with room to maneuver.
 spec fn accommodates(street: Street, layout: Layout) -> Bool {
-  every requirement in street.policy.requirements {
-    needed = requirement.vehicle.length + street.traffic.maneuvering_space
-    100 * layout.bays.count(bay => bay >= needed) >= requirement.share * layout.bays.size
-  }
+  bays.accommodates(street.traffic, street.policy, layout.bays)
 }
 
 spec fn exceeds(cars: Int, mean: Fraction) -> Bool {

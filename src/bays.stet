@@ -1,13 +1,21 @@
 // Painted bays: laying them out along a stretch, and how they fill up.
 import ./curb { Length }
 import ./outcomes { Outcomes, Possibility, empty, one_of, parked }
-import ./traffic { Percent, PositiveLength, Traffic, Vehicle }
+import ./traffic { Percent, PositiveLength, Traffic, Vehicle, is_usable, room_needed }
 
 // At least this share of a stretch's bays have to hold the vehicle.
 pub data Requirement { vehicle: Vehicle, share: Percent }
 
 // What the authority is willing to paint.
 pub data Policy { bay_lengths: List<PositiveLength>, requirements: List<Requirement> }
+
+// Each required share of the bays is long enough for its vehicle, with room to maneuver.
+pub spec fn accommodates(traffic: Traffic, policy: Policy, bays: [PositiveLength]) -> Bool {
+  every requirement in policy.requirements {
+    needed = room_needed(traffic, requirement.vehicle)
+    100 * bays.count(bay => bay >= needed) >= requirement.share * bays.size
+  }
+}
 
 // Bays that are painted end to end from the start of a stretch.
 pub type Layout { pub readonly stretch_length: Length, pub readonly bays: List<PositiveLength> }
@@ -16,7 +24,10 @@ pub type Layout { pub readonly stretch_length: Length, pub readonly bays: List<P
 
 // Returns none if the bays don't fit.
 pub fn Layout.of(stretch_length: Length, take bays: List<PositiveLength>) -> Layout? {
-  claim if result is some(layout) { layout.stretch_length == stretch_length }
+  claim (result is none) == (bays.sum() > stretch_length)
+  claim if result is some(layout) {
+    layout.stretch_length == stretch_length and layout.bays == bays
+  }
 
   var spare = stretch_length
   for bay in bays {
@@ -36,9 +47,7 @@ pub fn uniform_layout(stretch_length: Length, bay: PositiveLength) -> Layout {
 
 // Each bay takes one vehicle, if any fits it.
 pub fn Layout.cars(self, traffic: Traffic) -> Size {
-  claim result == @bays.count(bay => {
-    any vehicle in traffic.vehicles { vehicle.length + traffic.maneuvering_space <= bay }
-  })
+  claim result == @bays.count(bay => is_usable(traffic, bay))
 
   @bays.count(bay => traffic.vehicles.any(vehicle => traffic.fits(vehicle, bay)))
 }

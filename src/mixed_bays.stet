@@ -1,18 +1,53 @@
 // Finds the best mix of bay lengths for a stretch.
-import ./bays { Layout, Policy }
+part proofs/mixed_bays
+
+import ./bays { Layout, Policy, Requirement, accommodates }
 import ./curb { Length }
-import ./traffic { PositiveLength, Traffic }
+import ./traffic { PositiveLength, Traffic, is_usable, room_needed }
+
+// The authority is willing to paint this bay, and some vehicle can use it.
+pub spec fn is_worth_painting(traffic: Traffic, policy: Policy, bay: PositiveLength) -> Bool {
+  policy.bay_lengths.has(bay) and is_usable(traffic, bay)
+}
+
+pub spec fn is_acceptable(traffic: Traffic, policy: Policy, bays: [PositiveLength]) -> Bool {
+  accommodates(traffic, policy, bays)
+    and every bay in bays { is_worth_painting(traffic, policy, bay) }
+}
+
+// Shares are only required for vehicles that come to park.
+pub spec fn suits(traffic: Traffic, policy: Policy) -> Bool {
+  every requirement in policy.requirements { traffic.vehicles.has(requirement.vehicle) }
+}
 
 // Returns a layout with the most bays that meets the requirements, with its longest bays first, or
 // none if not even one bay can be painted that way.
 pub fn best_layout(traffic: Traffic, policy: Policy, stretch_length: Length) -> Layout? {
-  claim if result is some(layout) { layout.stretch_length == stretch_length }
+  claim if result is some(layout) {
+    layout.stretch_length == stretch_length and is_acceptable(traffic, policy, layout.bays)
+  }
+
+  // No acceptable bays that fit, in any mix or order, are more in number.
+  claim if suits(traffic, policy) {
+    every other: List<PositiveLength> {
+      if is_acceptable(traffic, policy, other) and 0 < other.sum() <= stretch_length {
+        result is some(layout) and layout.bays.size >= other.size
+      }
+    }
+  }
 
   // Another bay never lowers the number of long ones that are needed. So once a count doesn't fit,
   // no larger one does.
   lengths = useful_lengths(traffic, policy)
   var best: Layout? = none
-  for count in 1..=stretch_length {
+  for count in 1..stretch_length + 1 {
+    invariant (best is none) == (count == 1)
+    invariant if best is some(found) {
+      found.bays.size == count - 1
+        and found.stretch_length == stretch_length
+        and is_acceptable(traffic, policy, found.bays)
+    }
+
     shortest = shortest_bays(traffic, policy, lengths, count) else break
     layout = Layout.of(stretch_length, shortest) else break
     best = layout
@@ -24,6 +59,8 @@ pub fn best_layout(traffic: Traffic, policy: Policy, stretch_length: Length) -> 
 // Returns the shortest chosen bay for each vehicle, from short to long. Any other bay takes more
 // curb than one of these, and holds no more kinds of vehicle.
 fn useful_lengths(traffic: Traffic, policy: Policy) -> List<PositiveLength> {
+  claim are_useful(traffic, policy, result)
+
   var lengths = traffic.vehicles.filter_map(vehicle => {
     policy.bay_lengths.filter(bay => traffic.fits(vehicle, bay)).min()
   })
@@ -41,22 +78,51 @@ fn shortest_bays(
   lengths: [PositiveLength],
   count: Size,
 ) -> List<PositiveLength>? {
-  var bays = List<PositiveLength>()
-  for position in 0..count {
-    unmet = policy.requirements.filter(requirement => position < requirement.bays_needed(count))
-    bays.push(try lengths.first_where(bay => unmet.all(needs => traffic.fits(needs.vehicle, bay))))
+  proved require are_useful(traffic, policy, lengths)
+  claim if result is some(bays) { bays.size == count and is_acceptable(traffic, policy, bays) }
+  claim every other: List<PositiveLength> {
+    if suits(traffic, policy) and is_acceptable(traffic, policy, other) and other.size >= count {
+      result is some(bays) and bays.sum() <= other.sum()
+    }
   }
 
+  var bays = List<PositiveLength>()
+  for position in 0..count {
+    invariant bays.size == position and are_shortest(traffic, policy, lengths, count, bays)
+
+    unmet = policy.requirements.filter(requirement => position < requirement.bays_needed(count))
+    shortest = lengths.first_where(bay => unmet.all(needs => traffic.fits(needs.vehicle, bay)))
+    prove every bay in lengths {
+      unmet.all(needs => traffic.fits(needs.vehicle, bay))
+        == serves(traffic, policy, count, position, bay)
+    }
+
+    proof some_length_serves(traffic, policy, lengths, count, position)
+    bays.push(try shortest)
+  }
+
+  proof serving_accommodates(traffic, policy, bays)
+  proof none_is_shorter(traffic, policy, lengths, bays)
   bays
 }
 
 // Spends the curb that's left over on making bays longer, shortest first, so that more drivers can
 // use them.
 fn lengthened(layout: Layout, lengths: [PositiveLength]) -> List<PositiveLength> {
+  proved require lengths.is_sorted()
+  claim result.size == layout.bays.size and result.sum() <= layout.stretch_length
+  claim every at, bay in result {
+    bay >= layout.bays[at] and (bay == layout.bays[at] or lengths.has(bay))
+  }
+
   var bays = copy layout.bays, spare = layout.stretch_length - bays.sum()
   for step in 1..lengths.size {
+    invariant spare >= 0 and bays.sum() + spare == layout.stretch_length
+
     extra = lengths[step] - lengths[step - 1]
     for edit bay in bays {
+      invariant spare >= 0 and bays.sum() + spare == layout.stretch_length
+
       if bay == lengths[step - 1] and extra <= spare {
         bay = lengths[step]
         spare -= extra

@@ -38,6 +38,12 @@ test "spare curb lengthens the shortest bays first, and only where that helps" {
   expect best_bays(vans_need(0, [10, 11, 12, 14]), 38) == [14, 11, 11]
 }
 
+test "a kilometer is painted to its last half meter" {
+  // 35 van bays and 138 others take 2,008 half meters.
+  expect best_bays(vans_need(20, [11, 14]), 2008) == List.filled(35, 14) + List.filled(138, 11)
+  expect best_bays(vans_need(20, [11, 14]), 2007)?.size == 172
+}
+
 type Small = Int where 1 <= it <= 7
 type FewBays = List<Small> where it.size <= 3
 type FewShares = List<(Small, Percent)> where it.size <= 3
@@ -57,7 +63,7 @@ fn all_layouts(lengths: [Int], room: Int) -> List<List<Int>> {
 }
 
 // Each share is for a vehicle of that length, which needs one more half meter to maneuver.
-fn is_acceptable(bays: [Int], shares: FewShares) -> Bool {
+fn meets_shares(bays: [Int], shares: FewShares) -> Bool {
   bays.all(bay => shares.any(((length, _)) => length < bay))
     and shares.all(((length, share)) => 100 * bays.count(bay => length < bay) >= share * bays.size)
 }
@@ -72,8 +78,8 @@ test "no acceptable layout has more bays" (chosen: FewBays, shares: FewShares, r
   found = best_layout(Traffic { vehicles, maneuvering_space: 1, pull_up: 0 }, policy, room)
   bays = if found is some(layout) { layout.bays.map(bay => Int(bay)) } else { List<Int>() }
 
-  expect is_acceptable(bays, shares) and bays.all(bay => chosen.any(length => length == bay))
+  expect meets_shares(bays, shares) and bays.all(bay => chosen.any(length => length == bay))
   for other in all_layouts(chosen.map(bay => Int(bay)), room) {
-    if is_acceptable(other, shares) { expect other.size <= bays.size }
+    if meets_shares(other, shares) { expect other.size <= bays.size }
   }
 }

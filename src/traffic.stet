@@ -18,3 +18,13 @@ pub data Traffic {
 pub fn Traffic.footprint(self, vehicle: Vehicle) -> Int { vehicle.length + @maneuvering_space }
 
 pub fn Traffic.fits(self, vehicle: Vehicle, space: Length) -> Bool { @footprint(vehicle) <= space }
+
+// Claims use this in place of `footprint` and `fits`, so that a slip in those can't hide.
+pub spec fn room_needed(traffic: Traffic, vehicle: Vehicle) -> Int {
+  vehicle.length + traffic.maneuvering_space
+}
+
+// Some kind of vehicle fits in this much curb.
+pub spec fn is_usable(traffic: Traffic, space: Int) -> Bool {
+  any vehicle in traffic.vehicles { room_needed(traffic, vehicle) <= space }
+}
