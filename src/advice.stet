@@ -1,14 +1,17 @@
 // Compares open curb with painted bays, and recommends one for each stretch.
+part proofs/advice
+
 import ./bays { Layout, Policy, uniform_layout }
 import ./curb { Curb, Length, Span }
 import ./fraction { Fraction }
 import ./mixed_bays
 import ./open_curb
 import ./outcomes { Outcomes, empty }
-import ./traffic { Traffic }
+import ./traffic { PositiveLength, Traffic, is_usable }
 
-// All that the authority supplies.
+// All that the authority supplies. Shares are only required for vehicles that come to park.
 pub data Street { curbs: List<Curb>, traffic: Traffic, policy: Policy }
+  where policy.requirements.all(requirement => traffic.vehicles.has(requirement.vehicle))
 
 pub type Advice {
   pub readonly curb_name: Text,
@@ -57,16 +60,53 @@ fn recommend(street: Street, layouts: [Layout], open_cars: Fraction) -> Layout? 
   if Fraction(best.cars(traffic)).is_above(open_cars) { best } else { none }
 }
 
+// The bays have lengths that the authority chose, and either all of them can be used, or none can.
+spec fn is_offered(street: Street, layout: Layout) -> Bool {
+  (every bay in layout.bays { street.policy.bay_lengths.has(bay) })
+    and (layout.cars(street.traffic) == 0 or layout.cars(street.traffic) == layout.bays.size)
+}
+
+// The authority could paint these bays on a stretch of this length, and meet its required shares.
+spec fn could_paint(street: Street, length: Int, painted: [PositiveLength]) -> Bool {
+  painted.sum() <= length
+    and (every bay in painted { street.policy.bay_lengths.has(bay) })
+    and bays.accommodates(street.traffic, street.policy, painted)
+}
+
+spec fn cars_in(street: Street, painted: [PositiveLength]) -> Int {
+  painted.count(bay => is_usable(street.traffic, bay))
+}
+
+// Some layout that meets the shares parks as many cars as any bays that could be painted.
+spec fn has_the_best(street: Street, length: Int, layouts: [Layout]) -> Bool {
+  every other: List<PositiveLength> {
+    if could_paint(street, length, other) and cars_in(street, other) > 0 {
+      any layout in layouts {
+        accommodates(street, layout) and layout.cars(street.traffic) >= cars_in(street, other)
+      }
+    }
+  }
+}
+
 // Returns the best mix of bays, and then each chosen length by itself.
 fn layouts_to_compare(street: Street, stretch: Span) -> List<Layout> {
   claim every layout in result { layout.stretch_length == stretch.length() }
+  claim every layout in result { is_offered(street, layout) }
+  claim has_the_best(street, stretch.length(), result)
+  claim every bay in street.policy.bay_lengths {
+    bay > stretch.length() or result.has(uniform_layout(stretch.length(), bay))
+  }
 
+  proof unusable_bays_can_go(street, stretch.length())
   var layouts = List<Layout>()
   if mixed_bays.best_layout(street.traffic, street.policy, stretch.length()) is some(mixed) {
     layouts.push(mixed)
   }
 
   for bay in street.policy.bay_lengths {
+    invariant has_the_best(street, stretch.length(), layouts)
+    invariant every layout in layouts { is_offered(street, layout) }
+
     if bay <= stretch.length() { layouts.push_unique(uniform_layout(stretch.length(), bay)) }
   }
 
@@ -75,7 +115,8 @@ fn layouts_to_compare(street: Street, stretch: Span) -> List<Layout> {
 
 spec fn is_justified(street: Street, advice: Advice) -> Bool {
   chosen = advice.recommended else return true
-  accommodates(street, chosen) and exceeds(chosen.cars(street.traffic), advice.open.mean_cars())
+  mixed_bays.is_acceptable(street.traffic, street.policy, chosen.bays)
+    and exceeds(chosen.cars(street.traffic), advice.open.mean_cars())
 }
 
 // If a compared layout passes both tests, the advice is to paint one that parks at least as many.
@@ -88,10 +129,20 @@ spec fn passes_over_nothing(street: Street, advice: Advice) -> Bool {
   }
 }
 
+// Nor does the advice pass over any bays that could be painted, whether they were compared or not.
+spec fn cannot_be_beaten(street: Street, advice: Advice) -> Bool {
+  every other: List<PositiveLength> {
+    cars = cars_in(street, other)
+    if could_paint(street, advice.open.length, other) and exceeds(cars, advice.open.mean_cars()) {
+      advice.recommended is some(chosen) and chosen.cars(street.traffic) >= cars
+    }
+  }
+}
+
 fn advise_stretch(street: Street, curb_name: Str, stretch: Span, open: Outcomes) -> Advice {
   proved require open.length == stretch.length()
   claim result.stretch == stretch and is_justified(street, result)
-  claim passes_over_nothing(street, result)
+  claim passes_over_nothing(street, result) and cannot_be_beaten(street, result)
 
   layouts = layouts_to_compare(street, stretch)
   recommended = recommend(street, layouts, open.mean_cars())
@@ -108,6 +159,7 @@ pub fn Street.advise(self) -> List<Advice> {
   claim result.map(advice => advice.stretch) == @curbs.flat_map(curb => curb.stretches())
   claim every advice in result { is_justified(self, advice) }
   claim every advice in result { passes_over_nothing(self, advice) }
+  claim every advice in result { cannot_be_beaten(self, advice) }
 
   gaps = open_curb.fill_gaps(@traffic, @longest_stretch())
   var all_advice = List<Advice>()

@@ -41,6 +41,8 @@ pub fn Layout.of(stretch_length: Length, take bays: List<PositiveLength>) -> Lay
 // Paints as many bays of one length as there's room for.
 pub fn uniform_layout(stretch_length: Length, bay: PositiveLength) -> Layout {
   claim result.stretch_length == stretch_length
+  claim every each in result.bays { each == bay }
+  claim stretch_length - bay < result.bays.sum()
 
   Layout { stretch_length, bays: List.filled(stretch_length / bay, bay) }
 }
