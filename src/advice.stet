@@ -7,6 +7,7 @@ import ./fraction { Fraction }
 import ./mixed_bays
 import ./open_curb
 import ./outcomes { Outcomes, empty }
+import ./parking_rules { all_keep_clear, is_full }
 import ./traffic { PositiveLength, Traffic, is_usable }
 
 // All that the authority supplies. Shares are only required for vehicles that come to park.
@@ -139,10 +140,28 @@ spec fn cannot_be_beaten(street: Street, advice: Advice) -> Bool {
   }
 }
 
+// In each case that's counted for open curb, no vehicle is in another's way, and no more would fit.
+spec fn fills_open_curb(street: Street, advice: Advice) -> Bool {
+  every scene in advice.open.scenes {
+    all_keep_clear(street.traffic, scene, advice.open.length)
+      and is_full(street.traffic, scene, advice.open.length)
+  }
+}
+
 fn advise_stretch(street: Street, curb_name: Str, stretch: Span, open: Outcomes) -> Advice {
   proved require open.length == stretch.length()
+  proved require open_curb.always_settles(street.traffic, open, 0)
   claim result.stretch == stretch and is_justified(street, result)
   claim passes_over_nothing(street, result) and cannot_be_beaten(street, result)
+  claim fills_open_curb(street, result)
+
+  prove every scene in open.scenes {
+    all_keep_clear(street.traffic, scene, open.length)
+      and is_full(street.traffic, scene, open.length)
+  } by {
+    parking_rules.settled_keeps_clear(street.traffic, scene, open.length)
+    parking_rules.settled_is_full(street.traffic, scene, open.length)
+  }
 
   layouts = layouts_to_compare(street, stretch)
   recommended = recommend(street, layouts, open.mean_cars())
@@ -160,6 +179,7 @@ pub fn Street.advise(self) -> List<Advice> {
   claim every advice in result { is_justified(self, advice) }
   claim every advice in result { passes_over_nothing(self, advice) }
   claim every advice in result { cannot_be_beaten(self, advice) }
+  claim every advice in result { fills_open_curb(self, advice) }
 
   gaps = open_curb.fill_gaps(@traffic, @longest_stretch())
   var all_advice = List<Advice>()

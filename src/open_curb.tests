@@ -1,5 +1,5 @@
 import ./fraction
-import ./traffic { Vehicle }
+import ./traffic { Percent, Vehicle }
 
 // Each vehicle is a length and a weight.
 fn traffic_of(mix: [(Int, Int)], maneuvering_space: Length = 0, pull_up: Percent = 0) -> Traffic {
