@@ -1,6 +1,8 @@
 // Painted bays: laying them out along a stretch, and how they fill up.
 import ./curb { Length }
 import ./outcomes { Outcomes, Possibility, empty, one_of, parked }
+import ./parking_rules { is_footprint }
+import ./scenes { Scene }
 import ./traffic { Percent, PositiveLength, Traffic, Vehicle, is_usable, room_needed }
 
 // At least this share of a stretch's bays have to hold the vehicle.
@@ -65,23 +67,51 @@ pub fn Layout.meets(self, traffic: Traffic, requirement: Requirement) -> Bool {
   @bays_holding(traffic, requirement.vehicle) >= requirement.bays_needed(@bays.size)
 }
 
+// Each bay that can be used has one vehicle, whose maneuvering space is inside the bay too.
+spec fn has_one_in_each(traffic: Traffic, bays: [PositiveLength], scene: Scene) -> Bool {
+  usable = bays.filter(bay => is_usable(traffic, bay))
+  scene.vehicles.size == usable.size and every at, footprint in scene.vehicles {
+    is_footprint(traffic, footprint) and footprint <= usable[at]
+  }
+}
+
 // Returns how the whole stretch ends up, including any part that's left unpainted.
 pub fn Layout.fill(self, traffic: Traffic) -> Outcomes {
   claim result.length == @stretch_length
+  claim every scene in result.scenes { has_one_in_each(traffic, @bays, scene) }
+
+  // The report counts a layout's cars from this, and the recommendation by `cars`. They agree.
+  claim result.mean_cars().numerator.value() == @cars(traffic) * result.total.value()
 
   var filled = empty(@stretch_length - @bays.sum())
   for at, bay in @bays {
     invariant filled.length == @stretch_length - @bays.sum() + @bays[..at].sum()
+    invariant every scene in filled.scenes { has_one_in_each(traffic, @bays[..at], scene) }
 
     filled = filled.beside(fill_bay(traffic, bay))
   }
 
+  proof sum_bounds(
+    filled.scenes,
+    scene => scenes.amount(scene, :cars),
+    @cars(traffic),
+    @cars(traffic),
+  )
   filled
 }
 
 // A bay goes to the next vehicle that fits, and the rest of the bay is wasted.
 fn fill_bay(traffic: Traffic, bay: Length) -> Outcomes {
   claim result.length == bay
+  claim every scene in result.scenes {
+    if is_usable(traffic, bay) {
+      scene.vehicles.size == 1
+        and is_footprint(traffic, scene.vehicles[0])
+        and scene.vehicles[0] <= bay
+    } else {
+      scene.vehicles.size == 0
+    }
+  }
 
   arrivals = traffic.vehicles.filter(vehicle => traffic.fits(vehicle, bay)).map(vehicle => {
     footprint = traffic.footprint(vehicle)
