@@ -3,11 +3,12 @@ part proofs/advice
 
 import ./bays { Layout, Policy, uniform_layout }
 import ./curb { Curb, Length, Span }
-import ./fraction { Fraction }
+import ./fraction { Fraction, Ratio, added_up, are_equal, plus }
 import ./mixed_bays
 import ./open_curb
-import ./outcomes { Outcomes, empty }
+import ./outcomes { Outcomes, empty, mean }
 import ./parking_rules { all_keep_clear, is_full }
+import ./scenes { Measure }
 import ./traffic { PositiveLength, Traffic, is_usable }
 
 // All that the authority supplies. Shares are only required for vehicles that come to park.
@@ -199,10 +200,21 @@ pub fn totals(traffic: Traffic, all_advice: [Advice]) -> Totals {
   claim result.open.length == usable_length(all_advice)
   claim result.recommended.length == usable_length(all_advice)
 
+  // The street's averages are the sums of its stretches'.
+  claim is_sum_of_open(result.open, all_advice)
+  claim parks_as_promised(traffic, result.recommended, all_advice)
+
   var open = empty(0), recommended = empty(0)
-  for advice in all_advice {
+  for at, advice in all_advice {
+    invariant open.length == usable_length(all_advice[..at]) and recommended.length == open.length
+    invariant is_sum_of_open(open, all_advice[..at])
+    invariant parks_as_promised(traffic, recommended, all_advice[..at])
+
+    followed = advice.outcomes_if_followed(traffic)
+    proof open_means_add_up(open, all_advice, at)
+    proof promised_cars_add_up(traffic, recommended, followed, all_advice, at)
     open = open.beside(advice.open)
-    recommended = recommended.beside(advice.outcomes_if_followed(traffic))
+    recommended = recommended.beside(followed)
   }
 
   Totals { open, recommended }
@@ -212,6 +224,33 @@ spec fn usable_length(all_advice: [Advice]) -> Int {
   all_advice.sum(advice => advice.stretch.end - advice.stretch.start)
 }
 
+spec fn is_sum_of_open(whole: Outcomes, all_advice: [Advice]) -> Bool {
+  every measure: Measure {
+    are_equal(mean(whole, measure), open_sum(all_advice, measure))
+  }
+}
+
+spec fn open_sum(all_advice: [Advice], measure: Measure) -> Ratio {
+  added_up(all_advice.map(advice => mean(advice.open, measure)))
+}
+
+spec fn parks_as_promised(traffic: Traffic, whole: Outcomes, all_advice: [Advice]) -> Bool {
+  are_equal(mean(whole, :cars), promised_sum(traffic, all_advice))
+}
+
+spec fn promised_sum(traffic: Traffic, all_advice: [Advice]) -> Ratio {
+  added_up(all_advice.map(advice => promised_cars(traffic, advice)))
+}
+
+// The number of cars that the recommendation was made on.
+spec fn promised_cars(traffic: Traffic, advice: Advice) -> Ratio {
+  chosen = advice.recommended else return mean(advice.open, :cars)
+  Ratio { numerator: chosen.bays.count(bay => is_usable(traffic, bay)), denominator: 1 }
+}
+
 fn Advice.outcomes_if_followed(self, traffic: Traffic) -> Outcomes {
+  claim result.length == @stretch.length()
+  claim are_equal(mean(result, :cars), promised_cars(traffic, self))
+
   if @recommended is some(layout) { layout.fill(traffic) } else { @open }
 }

@@ -1,6 +1,7 @@
 // Painted bays: laying them out along a stretch, and how they fill up.
 import ./curb { Length }
-import ./outcomes { Outcomes, Possibility, empty, one_of, parked }
+import ./fraction { Ratio, are_equal }
+import ./outcomes { Outcomes, Possibility, empty, mean, one_of, parked }
 import ./parking_rules { is_footprint }
 import ./scenes { Scene }
 import ./traffic { Percent, PositiveLength, Traffic, Vehicle, is_usable, room_needed }
@@ -81,7 +82,7 @@ pub fn Layout.fill(self, traffic: Traffic) -> Outcomes {
   claim every scene in result.scenes { has_one_in_each(traffic, @bays, scene) }
 
   // The report counts a layout's cars from this, and the recommendation by `cars`. They agree.
-  claim result.mean_cars().numerator.value() == @cars(traffic) * result.total.value()
+  claim are_equal(mean(result, :cars), Ratio { numerator: @cars(traffic), denominator: 1 })
 
   var filled = empty(@stretch_length - @bays.sum())
   for at, bay in @bays {

@@ -1,8 +1,35 @@
 // Exact fractions of any size, which are never negative.
+part proofs/fraction
+
 import big { Nat }
 
 // It needn't be in lowest terms, so compare fractions by value, and not with `==`.
 pub data Fraction { numerator: Nat, denominator: Nat } where not denominator.is_zero()
+
+// A fraction for claims to do arithmetic on.
+pub spec data Ratio { numerator: Int, denominator: Int }
+
+pub spec fn ratio(fraction: Fraction) -> Ratio {
+  Ratio { numerator: fraction.numerator.value(), denominator: fraction.denominator.value() }
+}
+
+pub spec fn are_equal(a: Ratio, b: Ratio) -> Bool {
+  a.denominator > 0
+    and b.denominator > 0
+    and a.numerator * b.denominator == b.numerator * a.denominator
+}
+
+pub spec fn plus(a: Ratio, b: Ratio) -> Ratio {
+  Ratio {
+    numerator: a.numerator * b.denominator + b.numerator * a.denominator,
+    denominator: a.denominator * b.denominator,
+  }
+}
+
+pub spec fn added_up(ratios: [Ratio]) -> Ratio {
+  last = ratios.last() else return Ratio { numerator: 0, denominator: 1 }
+  plus(added_up(ratios[..ratios.size - 1]), last)
+}
 
 pub fn whole(n: Size) -> Nat {
   claim result.value() == n

@@ -4,8 +4,8 @@
 // can overlap, and nothing can be counted twice or left out.
 import big { Nat }
 import ./curb { Length }
-import ./fraction { Fraction, divide_exactly, whole }
-import ./scenes { Scene, joined, pairs, pairs_with_cars, repeated, total_amount, with_cars }
+import ./fraction { Fraction, Ratio, divide_exactly, plus, ratio, whole }
+import ./scenes { Measure, Scene, pairs, pairs_with_cars, repeated, total_amount, with_cars }
 
 // Think of `total` equally likely cases, which keeps all the arithmetic in whole numbers.
 pub type Outcomes {
@@ -44,6 +44,10 @@ spec fn cases_with(cases: [Nat], cars: Int) -> Int {
 spec fn are_counted(scenes: [Scene], cases: [Nat]) -> Bool {
   (every scene in scenes { scene.vehicles.size < cases.size })
     and every cars: Size { cases_with(cases, cars) == with_cars(scenes, cars) }
+}
+
+pub spec fn mean(outcomes: Outcomes, measure: Measure) -> Ratio {
+  Ratio { numerator: total_amount(outcomes.scenes, measure), denominator: outcomes.scenes.size }
 }
 
 // Space where nothing parks.
@@ -106,6 +110,9 @@ fn add_scaled(edit sums: List<Nat>, cases: [Nat], factor: Nat, extra_cars: Size)
 pub fn Outcomes.beside(self, other: Outcomes) -> Outcomes {
   claim result.length == @length + other.length
   claim result.scenes == pairs(@scenes, other.scenes)
+  claim every measure: Measure {
+    mean(result, measure) == plus(mean(self, measure), mean(other, measure))
+  }
 
   var cases = List<Nat>()
   for cars, count in @cases {
@@ -134,6 +141,7 @@ pub fn Outcomes.beside(self, other: Outcomes) -> Outcomes {
     scenes.all_pairs_are_counted(@scenes, other.scenes, in_all, @cases.size)
   }
 
+  proof scenes.pairs_add_up(@scenes, other.scenes, :cars)
   proof scenes.pairs_add_up(@scenes, other.scenes, :occupied)
   proof scenes.pairs_add_up(@scenes, other.scenes, :wasted)
   Outcomes {
@@ -211,7 +219,7 @@ pub fn Outcomes.distribution(self) -> List<(Int, Fraction)> {
 pub fn Outcomes.mean_cars(self) -> Fraction {
   claim result.numerator.value()
     == range_list(0, @cases.size).sum(cars => cars * @cases[cars].value())
-  claim result.numerator.value() == total_amount(@scenes, :cars)
+  claim ratio(result) == mean(self, :cars)
   claim result.denominator == @total
 
   proof scenes.cars_are_counted(@scenes, @cases.size)
@@ -220,8 +228,17 @@ pub fn Outcomes.mean_cars(self) -> Fraction {
   @per_case(all_cars)
 }
 
-pub fn Outcomes.mean_occupied(self) -> Fraction { @per_case(@occupied) }
-pub fn Outcomes.mean_wasted(self) -> Fraction { @per_case(@wasted) }
+pub fn Outcomes.mean_occupied(self) -> Fraction {
+  claim ratio(result) == mean(self, :occupied)
+
+  @per_case(@occupied)
+}
+
+pub fn Outcomes.mean_wasted(self) -> Fraction {
+  claim ratio(result) == mean(self, :wasted)
+
+  @per_case(@wasted)
+}
 
 fn Outcomes.per_case(self, amount: Nat) -> Fraction {
   Fraction { numerator: amount, denominator: @total }
