@@ -208,8 +208,19 @@ pub fn one_of(length: Length, possibilities: [Possibility]) -> Outcomes {
 
 // Returns each number of cars that can come about, from fewest to most, with its chance.
 pub fn Outcomes.distribution(self) -> List<(Int, Fraction)> {
+  claim every row in result {
+    ratio(row.1) == Ratio { numerator: with_cars(@scenes, row.0), denominator: @scenes.size }
+  }
+
+  claim every i in 1..result.size { result[i - 1].0 < result[i].0 }
+
+  // None is left out, so they add up to 100%.
+  claim result.sum(row => row.1.numerator.value()) == @scenes.size
+
   var chances = List<(Int, Fraction)>()
   for cars, count in @cases {
+    invariant chances.sum(row => row.1.numerator.value()) == sum_of(@cases[..cars])
+
     if not count.is_zero() { chances.push((cars, @per_case(count))) }
   }
 
