@@ -1,6 +1,7 @@
 import ./bays { Policy }
 import ./curb { Curb }
-import ./samples { town, van }
+import ./samples { family, small, town, van }
+import ./traffic { Percent }
 
 fn street_of(curbs: List<Curb>) -> Street {
   requirements = [Requirement { vehicle: van, share: 20 }]
@@ -32,6 +33,15 @@ test "a stretch that's too short for any vehicle is all wasted" {
 
 test "a name can't send escapes to the terminal" {
   expect not report_on([Curb { name: "Elm\u{1b}[2J", length: 20 }]).contains("\u{1b}")
+
+  vehicle = traffic.Vehicle { ..van, name: "van\u{1b}[2J" }
+  street = Street {
+    curbs: [Curb { name: "Elm", length: 20 }],
+    traffic: Traffic { ..town, vehicles: [vehicle] },
+    policy: Policy { bay_lengths: [14], requirements: [Requirement { vehicle, share: 20 }] },
+  }
+
+  expect not write(street, street.advise(), :rounded).contains("\u{1b}")
 }
 
 test "a street that's all driveway still gets a report" {
@@ -44,4 +54,127 @@ test "tiny chances share a row, unless the report is exact" {
   open = street.advise()[0].open
   expect distribution_table(open, :rounded).contains("each of 7 to 8  <0.01%\n")
   expect distribution_table(open, :exact).lines().size == 1 + open.distribution().size
+}
+
+// Returns the cells of each row of each table of averages. Two spaces or more end a cell.
+fn average_tables(report: Str) -> List<List<List<Text>>> {
+  tables = report.split_text("\n\n").filter(block => block.starts_with("On average"))
+  tables.map(block => block.lines().map(line => {
+    line.split_text("  ").filter(cell => not cell.is_blank()).map(cell => Text(cell.trim()))
+  }))
+}
+
+test "each required share has its own column" {
+  requirements = [
+    Requirement { vehicle: family, share: 50 },
+    Requirement { vehicle: van, share: 25 },
+    Requirement { vehicle: small, share: 100 },
+  ]
+  policy = Policy { bay_lengths: [10, 11, 14], requirements }
+  street = Street { curbs: [Curb { name: "Elm", length: 45 }], traffic: town, policy }
+  rows = average_tables(write(street, street.advise(), :rounded))[0]
+  expect rows.map(row => ([row[0]] + row[4..]).join(" | ")) == [
+    "On average | Bays for family (50%) | Bays for van (25%) | Bays for small (100%)",
+    "open curb",
+    "1 x 7 m + 1 x 5.5 m + 2 x 5 m | 2 of 4 | 1 of 4 | 4 of 4",
+    "4 x 5 m | 0 of 4, too few | 0 of 4, too few | 4 of 4",
+    "4 x 5.5 m | 4 of 4 | 0 of 4, too few | 4 of 4",
+    "3 x 7 m | 3 of 3 | 3 of 3 | 3 of 3",
+  ]
+}
+
+fn number_in(cell: Str) -> F64 {
+  cell.trim_suffix(" m").to_float() else panic("it's a number")
+}
+
+// Reads a name such as "1 x 7 m + 4 x 5.5 m" back, as a length in half meters for each bay.
+fn bays_named(name: Str) -> List<F64> {
+  name.split_text(" + ").list().flat_map(run => {
+    words = run.words().list()
+    List.filled(words[0].to_int() else panic("it's a count"), 2.0 * number_in(words[2]))
+  })
+}
+
+// Returns the meters that `town`'s vehicles take on average, in a bay of this many half meters.
+fn meters_taken(bay: F64) -> F64 {
+  if bay >= 14.0 {
+    5.575
+  } else if bay >= 11.0 {
+    905.0 / 170.0
+  } else if bay >= 10.0 {
+    5.0
+  } else {
+    0.0
+  }
+}
+
+// Each rounded number is within half a hundredth of the exact one.
+fn is_rounded(cell: Str, value: F64, roundings: Int = 1) -> Bool {
+  (number_in(cell) - value).abs() <= 0.005 * F64(roundings) + 1e-9
+}
+
+// Checks a layout's row against what its name says that it is.
+fn check_layout_row(row: [Text], requirements: [Requirement], length: Length) {
+  bays = bays_named(row[0])
+  occupied = bays.sum(bay => meters_taken(bay))
+  expect row[1] == "{bays.count(bay => bay >= 10.0)}.00"
+  expect is_rounded(row[2], occupied) and is_rounded(row[3], F64(length) / 2.0 - occupied)
+  expect row[4..] == requirements.map(requirement => {
+    holding = bays.count(bay => bay >= F64(requirement.vehicle.length + 2))
+    remark = if 100 * holding < requirement.share * bays.size { ", too few" } else { "" }
+    "{holding} of {bays.size}{remark}"
+  })
+}
+
+type Kind = Int where 0 <= it <= 2
+type Shares = List<(Kind, Percent)> where it.size <= 3
+type BayLength = Int where 9 <= it <= 15
+type BayLengths = List<BayLength> where it.size <= 4
+type CurbLength = Int where 1 <= it <= 70
+type CurbLengths = List<CurbLength> where it.size <= 3
+
+test "a reader can check the report's rows against each other" (
+  shares: Shares,
+  bay_lengths: BayLengths,
+  lengths: CurbLengths,
+) {
+  requirements = shares.map(((kind, share)) => Requirement { vehicle: town.vehicles[kind], share })
+  street = Street {
+    curbs: lengths.map(length => Curb { name: "Elm", length }),
+    traffic: town,
+    policy: Policy {
+      bay_lengths: bay_lengths.map(bay => traffic.PositiveLength(bay)),
+      requirements,
+    },
+  }
+
+  report = write(street, street.advise(), :rounded)
+  tables = average_tables(report)
+  verdicts = report.lines().filter_map(line => line.strip_prefix("Recommended: "))
+  expect tables.size == lengths.size + 1 and verdicts.size == lengths.size
+
+  var followed = List<List<Text>>()
+  for at, length in lengths {
+    rows = tables[at]
+    expect rows[0][4..] == requirements.map(each => "Bays for {each.vehicle.name} ({each.share}%)")
+    for row in rows[2..] { check_layout_row(row, requirements, length) }
+
+    // The recommended row has no share that's too few, and no other such row has more cars.
+    allowed = rows[1..].filter(row => not row.any(cell => cell.ends_with("too few")))
+    name = verdicts[at].strip_prefix("paint ") else "open curb"
+    chosen = allowed.first_where(row => row[0] == name) else panic("it's an allowed row")
+    expect allowed.all(row => number_in(row[1]) <= number_in(chosen[1]))
+    followed.push(chosen)
+  }
+
+  whole = tables[lengths.size]
+  for column in 1..4 {
+    open = tables[..lengths.size].sum(rows => number_in(rows[1][column]))
+    expect is_rounded(whole[1][column], open, lengths.size + 1)
+    expect is_rounded(
+      whole[2][column],
+      followed.sum(row => number_in(row[column])),
+      lengths.size + 1,
+    )
+  }
 }
