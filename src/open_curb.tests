@@ -1,4 +1,5 @@
 import ./fraction
+import ./samples { town }
 import ./traffic { Percent, Vehicle }
 
 // Each vehicle is a length and a weight.
@@ -126,6 +127,14 @@ test "matches a model that parks each car in turn" (
   length: ShortCurb,
 ) {
   traffic = traffic_of(mix.map(((size, weight)) => (Int(size), Int(weight))), space, pull_up)
+  check_against_each_car(traffic, length)
+}
+
+test "matches that model with real vehicles, where up to four park" {
+  check_against_each_car(town, each(21, 32, 42))
+}
+
+fn check_against_each_car(traffic: Traffic, length: Length) {
   var by_cars = Map<Int, F64>(), occupied = 0.0, wasted = 0.0
   for row, chance in full_rows(traffic, length) {
     by_cars.get_or_insert(row.cars, 0.0) += chance
@@ -139,3 +148,65 @@ test "matches a model that parks each car in turn" (
   expect is_close(outcomes.mean_occupied(), occupied)
   expect is_close(outcomes.mean_wasted(), wasted)
 }
+
+// That model is too slow for a long curb. This one takes it that gaps fill up independently, but
+// still tries every position, and needs no common denominators. `chances[n]` is for n cars.
+data Estimate { chances: List<F64>, occupied: F64 }
+
+fn estimate(traffic: Traffic, longest: Length) -> Estimate {
+  pull_up = F64(traffic.pull_up) / 100.0
+  var by_length = List<Estimate>()
+  for length in 0..=longest {
+    fitting =
+      traffic.vehicles.filter(vehicle => vehicle.length + traffic.maneuvering_space <= length)
+    var chances: List<F64> = [if fitting.is_empty() { 1.0 } else { 0.0 }], occupied = 0.0
+    for vehicle in fitting {
+      share = F64(vehicle.weight) / F64(fitting.sum(other => other.weight))
+      needed = vehicle.length + traffic.maneuvering_space
+      last = length - needed
+      for at in 0..=last {
+        ends = Int(at == 0) + Int(at == last)
+        chance = share * ((1.0 - pull_up) / F64(last + 1) + F64(ends) * pull_up / 2.0)
+        behind = by_length[at]
+        ahead = by_length[last - at]
+        occupied += chance * (behind.occupied + F64(needed) + ahead.occupied)
+        chances.grow_to(behind.chances.size + ahead.chances.size, 0.0)
+        for cars_behind, first in behind.chances {
+          for cars_ahead, second in ahead.chances {
+            chances[cars_behind + 1 + cars_ahead] += chance * first * second
+          }
+        }
+      }
+    }
+
+    by_length.push(Estimate { chances, occupied })
+  }
+
+  by_length[longest]
+}
+
+fn check_against_estimate(traffic: Traffic, length: Length) {
+  model = estimate(traffic, length)
+  outcomes = filled(traffic, length)
+  expect outcomes.distribution().size == model.chances.count(chance => chance > 0.0)
+  for (cars, chance) in outcomes.distribution() { expect is_close(chance, model.chances[cars]) }
+  expect is_close(outcomes.mean_occupied(), model.occupied)
+}
+
+type RealLength = Int where 4 <= it <= 36
+type RealWeight = Int where 1 <= it <= 1000
+type RealMix = List<(RealLength, RealWeight)> where it.size <= 6
+type RealSpace = Int where 0 <= it <= 5
+type RealCurb = Int where 0 <= it <= 100
+
+test "matches a model that splits gaps, from motorcycles to buses" (
+  mix: RealMix,
+  space: RealSpace,
+  pull_up: Percent,
+  length: RealCurb,
+) {
+  traffic = traffic_of(mix.map(((size, weight)) => (Int(size), Int(weight))), space, pull_up)
+  check_against_estimate(traffic, length)
+}
+
+test "matches that model on a block of 150 m" { check_against_estimate(town, 300) }
