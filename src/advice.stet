@@ -174,9 +174,11 @@ pub fn Street.longest_stretch(self) -> Length {
   @curbs.flat_map(curb => curb.stretches()).map(stretch => stretch.length()).max() else 0
 }
 
+spec fn stretches_of(all_advice: [Advice]) -> [Span] { all_advice.map(advice => advice.stretch) }
+
 // Returns advice for each stretch of each curb, in order.
 pub fn Street.advise(self) -> List<Advice> {
-  claim result.map(advice => advice.stretch) == @curbs.flat_map(curb => curb.stretches())
+  claim stretches_of(result) == @curbs.flat_map(curb => curb.stretches())
   claim every advice in result { is_justified(self, advice) }
   claim every advice in result { passes_over_nothing(self, advice) }
   claim every advice in result { cannot_be_beaten(self, advice) }
@@ -184,8 +186,16 @@ pub fn Street.advise(self) -> List<Advice> {
 
   gaps = open_curb.fill_gaps(@traffic, @longest_stretch())
   var all_advice = List<Advice>()
-  for curb in @curbs {
-    for stretch in curb.stretches() {
+  for done, curb in @curbs {
+    // The earlier curbs are done. The proof's search is long without these invariants.
+    invariant stretches_of(all_advice) == @curbs[..done].flat_map(earlier => earlier.stretches())
+
+    stretches = curb.stretches()
+    spec before = stretches_of(all_advice)
+    for at, stretch in stretches {
+      // So are this curb's earlier stretches.
+      invariant stretches_of(all_advice) == before + stretches[..at]
+
       all_advice.push(advise_stretch(self, curb.name, stretch, gaps[stretch.length()]))
     }
   }

@@ -117,6 +117,8 @@ pub fn Outcomes.beside(self, other: Outcomes) -> Outcomes {
   var cases = List<Nat>()
   for cars, count in @cases {
     invariant sum_of(cases) == sum_of(@cases[..cars]) * sum_of(other.cases)
+
+    // The pairs that are counted so far are those with fewer than `cars` cars on this side.
     invariant every in_all: Size {
       cases_with(cases, in_all) == pairs_with_cars(@scenes, other.scenes, in_all, cars)
     }
@@ -181,11 +183,6 @@ pub fn one_of(length: Length, possibilities: [Possibility]) -> Outcomes {
   spec var so_far = List<Scene>()
   for possibility in possibilities {
     invariant so_far.size == total.value() and are_counted(so_far, cases)
-    invariant occupied.value() == total_amount(so_far, :occupied)
-    invariant wasted.value() == total_amount(so_far, :wasted)
-    invariant every scene in so_far {
-      any earlier in possibilities { earlier.outcomes.scenes.has(scene) }
-    }
 
     outcomes = possibility.outcomes
     share = cases_per_weight.mul(whole(possibility.weight))

@@ -16,8 +16,6 @@ proof fn unusable_bays_can_go(street: Street, length: Int) {
       needed = traffic.room_needed(street.traffic, requirement.vehicle)
       usable.count(bay => bay >= needed) == other.count(bay => bay >= needed)
     }
-
-    prove mixed_bays.is_acceptable(street.traffic, street.policy, usable)
   }
 }
 

@@ -14,10 +14,6 @@ pub proof fn settled_keeps_clear(traffic: Traffic, scene: Scene, length: Int) {
   claim all_keep_clear(traffic, scene, length)
 
   prove every index in 0..scene.vehicles.size {
-    end_of(scene, index) - start_of(scene, index) == scene.vehicles[index]
-  }
-
-  prove every index in 0..scene.vehicles.size {
     every earlier in 0..index { end_of(scene, earlier) <= start_of(scene, index) }
   }
 }
@@ -49,8 +45,6 @@ proof fn meets_a_vehicle(scene: Scene, start: Int, room: Int, next: Int) {
   claim any index in 0..next {
     start_of(scene, index) < start + room and start < end_of(scene, index)
   }
-
-  prove start_of(scene, next) - end_of(scene, next - 1) < room
 
   if next > 0 and start + room <= start_of(scene, next - 1) {
     meets_a_vehicle(scene, start, room, next - 1)
