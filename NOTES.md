@@ -22,6 +22,9 @@
 4. The chances are exact and add up to 100%, and parking stops only when nothing more fits.
 5. Bays are recommended only if the required share of them hold the longer vehicles.
 6. Bays are recommended only if they park more cars than open curb does on average.
+7. No bays of the chosen lengths that meet the required shares park more cars than what's
+   recommended.
+8. The street's averages are the sums of its stretches'.
 
 ## Other rules
 
@@ -32,6 +35,7 @@
 - A bay that holds a longer vehicle counts toward a shorter vehicle's required share as well.
 - Open curb wins a tie with bays, since it needs no paint. The comparison is exact, so bays can win
   by a margin that's too small to show in the rounded report.
+- The mixed layout wins a tie with bays of one length.
 - Curb that's left over from the mixed layout lengthens its shortest bays, where that lets another
   kind of vehicle use them.
 - A bay that's too short for every vehicle parks nothing. It's shown, but never recommended.

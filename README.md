@@ -61,23 +61,44 @@ take under a second, and for 300 of them 45 s. It warns before a run that's like
 
 ## What's proved, and what's only tested
 
-Proved, for every input:
+The proofs start from the street once it has been read, and end at the exact figures and advice that
+the report is written from. They cover every street, but say nothing of a run that doesn't finish.
 
-- The stretches are exactly the curb that isn't driveway, none overlaps another, and each gets
-  its own advice.
-- On open curb or in bays, the occupied and wasted lengths add up exactly to the stretch, and in the
-  totals to the sum of the stretches. The chances add up to exactly 100%.
-- A layout's bays never add up to more than their stretch.
-- A layout is recommended only if each required share of its bays holds that vehicle with its
-  maneuvering space, and it parks more cars than the average that's worked out for open curb. No
-  compared layout that passes both tests parks more, and open curb is recommended only if none does.
+Proved:
+
+- The stretches are exactly the curb that isn't driveway, none overlaps another, and each gets its
+  own advice.
+- Every chance and average is counted from a list of cases, each with its own vehicles and gaps. In
+  each case the occupied and wasted lengths add up exactly to the stretch, and in the totals to the
+  sum of the stretches. The chances add up to exactly 100%.
+- In every case on open curb, each vehicle has its length and its maneuvering space to itself,
+  inside the stretch, and there's no place left where any kind of vehicle would fit. The proof sets
+  out a case's gaps and vehicles in turn, and doesn't follow where each driver stopped.
+- A layout's bays never add up to more than their stretch. In every case, each bay that some vehicle
+  fits has just one, with its maneuvering space inside the bay, and the other bays have none.
+- A layout is recommended only if its bays have the chosen lengths and can all be used, each
+  required share of them holds that vehicle with its maneuvering space, and it parks more cars than
+  the average that's worked out for open curb.
+- No bays of the chosen lengths that fit the stretch and meet the shares park more than the
+  recommended layout, whether the report shows them or not. Open curb is recommended only if no such
+  bays park more than its average. The mixed layout has the most usable bays of them all.
+- A layout's average number of cars is the number that the recommendation went by. The street's
+  average cars are the sum of the stretches', both on open curb and as recommended, and so are its
+  occupied and wasted lengths on open curb.
 
 Only tested:
 
-- That each chance and average is the right one, that each vehicle has its maneuvering space to
-  itself, and that parking goes on until nothing fits. These are compared with a model that parks
-  one car at a time, with cases worked by hand, and with Flory's result for pairs on a chain.
-- That the mixed layout has the most bays possible, which is compared with trying every layout.
-- Reading the street, and rounding and printing the report.
+- That each case is as likely as it should be, so that the chances and averages are the right ones.
+  On open curb they're compared with a model that parks one car at a time (up to 21 m), with one
+  that splits gaps (up to 150 m), with averages that are worked out another way at 362.5 m, and with
+  Flory's result for pairs on a chain. The street's chances, and which vehicle gets a bay, are
+  compared with cases worked by hand.
+- That the street's occupied and wasted lengths as recommended are each the sum of the stretches'.
+- That the report has a row for each bay length by itself, which of two equally good layouts is
+  recommended, and how leftover curb lengthens bays.
+- Reading the street, and rounding and printing the report. Generated reports with up to three
+  required shares are read back, and each layout's row, the recommendation and the totals are
+  checked.
 
-Checked as it runs: dividing by a common factor leaves no remainder.
+Checked as it runs: dividing by a common factor leaves no remainder, and a share is only required
+for a vehicle in the mix.

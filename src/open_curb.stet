@@ -10,6 +10,8 @@ spec fn is_by_length(table: [Outcomes]) -> Bool {
   every length in 0..table.size { table[length].length == length }
 }
 
+// In every case, no gap is usable. `to_come` is 1 for what a vehicle left of its gap, since the
+// vehicle that stands between the two parts isn't counted yet.
 pub spec fn always_settles(traffic: Traffic, outcomes: Outcomes, to_come: Int) -> Bool {
   every scene in outcomes.scenes { is_settled(traffic, scene, to_come) }
 }
