@@ -3,7 +3,7 @@ part proofs/advice
 
 import ./bays { Layout, Policy, uniform_layout }
 import ./curb { Curb, Length, Span }
-import ./fraction { Fraction, Ratio, added_up, are_equal, plus }
+import ./fraction { Fraction, Ratio, added_up, are_equal, plus, ratio }
 import ./mixed_bays
 import ./open_curb
 import ./outcomes { Outcomes, empty, mean }
@@ -33,8 +33,8 @@ spec fn accommodates(street: Street, layout: Layout) -> Bool {
   bays.accommodates(street.traffic, street.policy, layout.bays)
 }
 
-spec fn exceeds(cars: Int, mean: Fraction) -> Bool {
-  cars * mean.denominator.value() > mean.numerator.value()
+spec fn exceeds(cars: Int, average: Ratio) -> Bool {
+  cars * average.denominator > average.numerator
 }
 
 // Returns the layout to paint, or none for open curb, which wins a tie since it costs nothing.
@@ -43,12 +43,12 @@ fn recommend(street: Street, layouts: [Layout], open_cars: Fraction) -> Layout? 
   claim if result is some(chosen) {
     layouts.has(chosen)
       and accommodates(street, chosen)
-      and exceeds(chosen.cars(street.traffic), open_cars)
+      and exceeds(chosen.cars(street.traffic), ratio(open_cars))
   }
 
   // Nothing better is passed over.
   claim every other in layouts {
-    if accommodates(street, other) and exceeds(other.cars(street.traffic), open_cars) {
+    if accommodates(street, other) and exceeds(other.cars(street.traffic), ratio(open_cars)) {
       result is some(chosen) and chosen.cars(street.traffic) >= other.cars(street.traffic)
     }
   }
@@ -118,14 +118,14 @@ fn layouts_to_compare(street: Street, stretch: Span) -> List<Layout> {
 spec fn is_justified(street: Street, advice: Advice) -> Bool {
   chosen = advice.recommended else return true
   mixed_bays.is_acceptable(street.traffic, street.policy, chosen.bays)
-    and exceeds(chosen.cars(street.traffic), advice.open.mean_cars())
+    and exceeds(chosen.cars(street.traffic), mean(advice.open, :cars))
 }
 
 // If a compared layout passes both tests, the advice is to paint one that parks at least as many.
 spec fn passes_over_nothing(street: Street, advice: Advice) -> Bool {
   every other in advice.layouts {
     cars = other.cars(street.traffic)
-    if accommodates(street, other) and exceeds(cars, advice.open.mean_cars()) {
+    if accommodates(street, other) and exceeds(cars, mean(advice.open, :cars)) {
       advice.recommended is some(chosen) and chosen.cars(street.traffic) >= cars
     }
   }
@@ -135,7 +135,7 @@ spec fn passes_over_nothing(street: Street, advice: Advice) -> Bool {
 spec fn cannot_be_beaten(street: Street, advice: Advice) -> Bool {
   every other: List<PositiveLength> {
     cars = cars_in(street, other)
-    if could_paint(street, advice.open.length, other) and exceeds(cars, advice.open.mean_cars()) {
+    if could_paint(street, advice.open.length, other) and exceeds(cars, mean(advice.open, :cars)) {
       advice.recommended is some(chosen) and chosen.cars(street.traffic) >= cars
     }
   }
@@ -187,14 +187,16 @@ pub fn Street.advise(self) -> List<Advice> {
   gaps = open_curb.fill_gaps(@traffic, @longest_stretch())
   var all_advice = List<Advice>()
   for done, curb in @curbs {
-    // The earlier curbs are done. The proof's search is long without these invariants.
+    // The earlier curbs are done. These invariants only keep the proof's search short.
     invariant stretches_of(all_advice) == @curbs[..done].flat_map(earlier => earlier.stretches())
+    invariant every advice in all_advice { is_justified(self, advice) }
 
     stretches = curb.stretches()
     spec before = stretches_of(all_advice)
     for at, stretch in stretches {
       // So are this curb's earlier stretches.
       invariant stretches_of(all_advice) == before + stretches[..at]
+      invariant every advice in all_advice { is_justified(self, advice) }
 
       all_advice.push(advise_stretch(self, curb.name, stretch, gaps[stretch.length()]))
     }
