@@ -102,3 +102,15 @@ test "every kind of line is needed, but for driveways" {
   expect message == "a line is missing: \"{Keyword.all[count].usage()}\""
   expect parse(lines.join("\n")).curbs.size == 1
 }
+
+test "a driveway isn't lost in the name or the comment before it" {
+  before = each("curb 61m Oak Road\r", "curb 61m Oak Road # north\r", "curb 61m Oak Road #\u{2028}")
+  expect parse("{sample}\n{before}driveway 29m 33.5m").curbs[2]
+    == Curb { name: "Oak Road", length: 122, driveways: [Span { start: 58, end: 67 }] }
+}
+
+test "a driveway on its curb's line is refused, but a name may mention one" {
+  expect refusal("curb 61m Oak Road driveway 29m 33.5m") == "a driveway needs a line of its own"
+  name = each("Oak Road by the driveway", "Oak Road from driveway 2 to 4")
+  expect parse("{sample}\ncurb 61m {name}").curbs[2].name == name
+}
