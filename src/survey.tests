@@ -114,3 +114,83 @@ test "a driveway on its curb's line is refused, but a name may mention one" {
   name = each("Oak Road by the driveway", "Oak Road from driveway 2 to 4")
   expect parse("{sample}\ncurb 61m {name}").curbs[2].name == name
 }
+
+// An editor may show any of these as the end of a line.
+table Ending          | text: Str {
+  lf                  | "\n"
+  cr_lf               | "\r\n"
+  cr                  | "\r"
+  vertical_tab        | "\u{b}"
+  form_feed           | "\u{c}"
+  next_line           | "\u{85}"
+  line_separator      | "\u{2028}"
+  paragraph_separator | "\u{2029}"
+}
+
+data LineStyle { has_comment: Bool, ending: Ending }
+
+fn lines_for(street: Street) -> List<Text> {
+  traffic = street.traffic
+  var lines = traffic.vehicles.map(each => "vehicle {each.name} {each.length} {each.weight}")
+  lines.push("maneuver {traffic.maneuvering_space}")
+  lines.push("pull-up {traffic.pull_up}%")
+  lines += street.policy.bay_lengths.chunks(2)
+    .map(some_bays => "bays " + some_bays.map(bay => "{bay}").join(" "))
+  lines += street.policy.requirements.map(each => "require {each.vehicle.name} {each.share}%")
+  for curb in street.curbs {
+    lines.push("curb {curb.length} {curb.name}")
+    lines += curb.driveways.map(driveway => "driveway {driveway.start} {driveway.end}")
+  }
+
+  lines
+}
+
+type Kinds = List<(PositiveLength, Weight, Percent)> where it.size > 0
+type BayLengths = List<PositiveLength> where it.size > 0
+type Curbs = List<(PositiveLength, List<Span>)> where it.size > 0
+type LineStyles = List<LineStyle> where it.size > 0
+
+test "a street reads back whole, however its lines end" (
+  kinds: Kinds,
+  maneuvering_space: Length,
+  pull_up: Percent,
+  bay_lengths: BayLengths,
+  curbs: Curbs,
+  styles: LineStyles,
+) {
+  var requirements = List<Requirement>()
+  for at, (length, weight, share) in kinds {
+    requirements.push(Requirement { vehicle: Vehicle { name: "kind{at}", length, weight }, share })
+  }
+
+  street = Street {
+    curbs: curbs.map(((shortest, driveways)) => {
+      length = max(shortest, driveways.map(driveway => driveway.end).max() else 0)
+      Curb { name: "Elm Street", length, driveways }
+    }),
+    traffic: Traffic {
+      vehicles: requirements.map(each => each.vehicle),
+      maneuvering_space,
+      pull_up,
+    },
+    policy: Policy { bay_lengths: Set.of(bay_lengths).keys().sorted(), requirements },
+  }
+
+  var text = ""
+  for at, line in lines_for(street) {
+    style = styles[at % styles.size]
+    comment = if style.has_comment { " # checked" } else { "" }
+    text.add("{line}{comment}{style.ending.text}")
+  }
+
+  expect parse(text) == street
+  expect mistake_in("{text}kerb").line == lines_for(street).size + 1
+}
+
+test "whatever stands between a curb and its driveway, the driveway is kept or refused" (
+  between: Char,
+) {
+  if between == '#' { return }  // This makes it a comment.
+  street = parse("{sample}{between}driveway 4 5m") catch _ { return }
+  expect street.curbs[1].driveways == [Span { start: 4, end: 10 }]
+}
