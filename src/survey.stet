@@ -34,7 +34,7 @@ type Draft {
 
 pub fn parse(text: Str) -> Street {
   var draft = Draft {}
-  for index, line in text.trim_prefix("\u{feff}").lines() {
+  for index, line in with_plain_line_breaks(text).lines() {
     (before_comment, _) = line.cut('#')
     words = before_comment.words().list()
     first = words.first() else continue
@@ -44,6 +44,17 @@ pub fn parse(text: Str) -> Street {
   }
 
   draft.finish()
+}
+
+// An editor may show any of these as the end of a line. If one were missed here, the next line
+// would vanish into a comment or a name.
+fn with_plain_line_breaks(text: Str) -> Text {
+  var plain = text.replace("\r\n", "\n")
+  for line_break in ["\r", "\u{b}", "\u{c}", "\u{85}", "\u{2028}", "\u{2029}"] {
+    plain = plain.replace(line_break, "\n")
+  }
+
+  plain
 }
 
 fn Draft.add(edit self, keyword: Keyword, operands: [Str]) {
@@ -61,8 +72,7 @@ fn Draft.add(edit self, keyword: Keyword, operands: [Str]) {
       @bay_lengths.push_unique(read_positive_length(length))
     }
     (:required, [name, percent]) => @add_requirement(name, percent)
-    (:curb, [length, _, ..]) =>
-      @curbs.push(Curb { name: operands[1..].join(" "), length: read_positive_length(length) })
+    (:curb, [length, _, ..]) => @add_curb(length, operands[1..])
     (:driveway, [start, end]) => @add_driveway(read_length(start), read_length(end))
     else => fail BadLine { message: "expected \"{keyword.usage()}\"" }
   }
@@ -88,6 +98,26 @@ fn Draft.add_requirement(edit self, name: Str, percent: Str) {
   }
 
   @requirements.push(Requirement { vehicle, share: read_percent(percent) })
+}
+
+// A name takes the rest of its line, so it could hide a measurement.
+fn Draft.add_curb(edit self, length: Str, name: [Str]) {
+  if holds_driveway(name) {
+    fail BadLine { message: "a driveway needs a line of its own" }
+  }
+
+  @curbs.push(Curb { name: name.join(" "), length: read_positive_length(length) })
+}
+
+fn holds_driveway(words: [Str]) -> Bool {
+  for at in 2..words.size {
+    if words[at - 2].ends_with(Keyword.driveway.word)
+        and words[at - 1..at + 1].all(word => parse_length(word) is not none) {
+      return true
+    }
+  }
+
+  false
 }
 
 fn Draft.add_driveway(edit self, start: Length, end: Length) {
