@@ -194,3 +194,11 @@ test "whatever stands between a curb and its driveway, the driveway is kept or r
   street = parse("{sample}{between}driveway 4 5m") catch _ { return }
   expect street.curbs[1].driveways == [Span { start: 4, end: 10 }]
 }
+
+test "a unit isn't taken for the start of a curb's name" {
+  expect refusal("curb 61 m Oak Road")
+    == `"61 m" isn't a length: write half meters, as in 9, or meters with no space, as in 4.5m`
+  name = each("M Street", "Ft. Worth Avenue", "market square")
+  expect parse("{sample}\ncurb 61 {name}").curbs[2] == Curb { name, length: 61 }
+  expect parse("{sample}\ncurb 61m meters 1 to 9").curbs[2].name == "meters 1 to 9"
+}
