@@ -202,3 +202,21 @@ test "a unit isn't taken for the start of a curb's name" {
   expect parse("{sample}\ncurb 61 {name}").curbs[2] == Curb { name, length: 61 }
   expect parse("{sample}\ncurb 61m meters 1 to 9").curbs[2].name == "meters 1 to 9"
 }
+
+// Each `_` is a place where a length goes.
+const lines_with_lengths: List<Text> = [
+  "vehicle bus _ 1",
+  "bays _",
+  "curb _",
+  "curb _ Oak Road",
+  "curb _, Oak Road",
+  "curb 99999m Oak Road\ndriveway 0 _",
+]
+
+test "a number with a unit is never read as half meters" (number: u16) {
+  for line in lines_with_lengths {
+    for unit in "m m. (m) meter meters metre metres cm km ft feet yd yards".words() {
+      expect parse(sample + "\n" + line.replace("_", "{number} {unit}")) fails Mistake { .. }
+    }
+  }
+}
