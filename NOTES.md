@@ -41,7 +41,8 @@
 - A bay that's too short for every vehicle parks nothing. It's shown, but never recommended.
 - Driveways may overlap and come in any order. One that runs past the end of its curb is refused.
 - Any of Unicode's line breaks ends a line. A `#` starts a comment, even in a name.
-- A curb's name can't hide a measurement: one that holds `driveway START END` is refused.
+- A curb's name can't hide a measurement: one that holds `driveway START END` is refused. So is one
+  that starts with a lower-case unit after a plain length, as in `curb 61 m Mill Lane`.
 - Percentages in the input are whole numbers. A `require` line comes after its vehicle.
 - Printed numbers have two places, and a tie rounds to the even digit, so that the printed lengths
   add up too. A chance is never rounded to 0% or 100%, and chances below 0.01% share a row.

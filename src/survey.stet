@@ -5,6 +5,8 @@ import ./curb { Curb, Length, Span }
 import ./outcomes { Weight }
 import ./traffic { Percent, PositiveLength, Traffic, Vehicle }
 
+const punctuation = ascii_set(".,:;()")
+
 // `line` is none if the mistake is a line that's missing.
 pub data Mistake { line: Int?, message: Text }
 
@@ -102,11 +104,21 @@ fn Draft.add_requirement(edit self, name: Str, percent: Str) {
 
 // A name takes the rest of its line, so it could hide a measurement.
 fn Draft.add_curb(edit self, length: Str, name: [Str]) {
+  if length.parse_digits(10) is not none and name.first() is some(word) and is_unit(word) {
+    hint = "write half meters, as in 9, or meters with no space, as in 4.5m"
+    fail BadLine { message: "\"{length} {word}\" isn't a length: {hint}" }
+  }
+
   if holds_driveway(name) {
     fail BadLine { message: "a driveway needs a line of its own" }
   }
 
   @curbs.push(Curb { name: name.join(" "), length: read_positive_length(length) })
+}
+
+// A capital makes it a name, as in "M Street".
+fn is_unit(word: Str) -> Bool {
+  "m meter meters metre metres cm km ft feet yd yards".words().has(word.trim_chars(punctuation))
 }
 
 fn holds_driveway(words: [Str]) -> Bool {
