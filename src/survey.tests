@@ -220,3 +220,7 @@ test "a number with a unit is never read as half meters" (number: u16) {
     }
   }
 }
+
+test "reads meters with two places, as the report prints them" {
+  expect parse("{sample}\nbays 4.50m 6.00m").policy.bay_lengths == [9, 11, 12, 14]
+}
