@@ -224,3 +224,13 @@ test "a number with a unit is never read as half meters" (number: u16) {
 test "reads meters with two places, as the report prints them" {
   expect parse("{sample}\nbays 4.50m 6.00m").policy.bay_lengths == [9, 11, 12, 14]
 }
+
+type Zeros = Int where 0 <= it <= 3
+
+test "meters are accepted just when they're whole half meters" (meters: u32, zeros: Zeros) {
+  for hundredths in 0..100 {
+    length = parse_length("{meters}.{hundredths.zero_pad(2)}{"0".repeat(zeros)}m")
+    centimeters = 100 * Int(meters) + hundredths
+    expect length == if centimeters % 50 == 0 { Length.of(centimeters / 50) } else { none }
+  }
+}
