@@ -176,9 +176,11 @@ fn read_keyword(word: Str) -> Keyword {
 fn parse_length(word: Str) -> Length? {
   meters = word.strip_suffix("m") else return Length.of(try word.parse_digits(10))
   (whole_meters, places) = meters.cut('.')
-  half = match places {
-    none | some("0") => 0
-    some("5") => 1
+  digits = places else "0"
+  if digits.is_empty() { return none }
+  half = match digits.trim_end_chars("0") {
+    "" => 0
+    "5" => 1
     else => return none
   }
 
