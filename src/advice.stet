@@ -170,7 +170,7 @@ fn advise_stretch(street: Street, curb_name: Str, stretch: Span, open: Outcomes)
 }
 
 // Returns 0 if driveways leave no stretch at all.
-pub fn Street.longest_stretch(self) -> Length {
+fn Street.longest_stretch(self) -> Length {
   @curbs.flat_map(curb => curb.stretches()).map(stretch => stretch.length()).max() else 0
 }
 

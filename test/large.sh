@@ -1,13 +1,12 @@
 #!/bin/sh
-# Runs the built program, $PROGRAM, on streets that are large enough for its warnings.
+# Runs the built program, $PROGRAM, on large streets.
 set -eu
 
 # Prints the example's traffic and policy, with no curb.
 traffic() { grep -v -e '^curb' -e '^driveway' "$(dirname "$0")/../examples/mill-lane.txt"; }
 
 # 11 van bays and 41 others take 302.5 m, so the last bay only just fits.
-{ traffic; echo 'curb 302.5m Promenade'; } | "$PROGRAM" > out 2> err
-grep -qF 'a stretch this long' err
+{ traffic; echo 'curb 302.5m Promenade'; } | "$PROGRAM" > out
 grep -qxF 'Recommended: paint 11 x 7 m + 41 x 5.5 m' out
 
 # Each stretch is 29 m, where five bays beat open curb.
@@ -15,7 +14,6 @@ grep -qxF 'Recommended: paint 11 x 7 m + 41 x 5.5 m' out
   traffic
   echo 'curb 6600m Long Road'
   for house in $(seq 0 199); do echo "driveway $((house * 33 + 29))m $((house * 33 + 33))m"; done
-} | "$PROGRAM" > out 2> err
-grep -qF 'this many stretches' err
+} | "$PROGRAM" > out
 grep -qxF '== Whole street: 200 stretches (5800 m usable) ==' out
 grep -q '^as recommended  *1000.00 ' out
