@@ -35,3 +35,21 @@ test "a required share is met exactly, and never rounded down" {
 test "a bay doesn't count for a van unless it can maneuver there" {
   expect not layout(99, [13, 13]).meets(town, Requirement { vehicle: van, share: 1 })
 }
+
+type RealLength = Int where 1 <= it <= 40
+type Count = Int where 1 <= it <= 1_000_000_000
+type Mix = List<(RealLength, Count)> where it.size <= 8
+
+test "a bay goes to each vehicle that fits, as often as its weight says" (
+  mix: Mix,
+  bay: RealLength,
+) {
+  vehicles = mix.map(((length, weight)) => Vehicle { name: "car", length, weight })
+  filled = layout(bay, [bay]).fill(Traffic { vehicles, maneuvering_space: 1, pull_up: 0 })
+
+  fitting = mix.filter(((length, _)) => length < bay)
+  taken = fitting.sum(((length, weight)) => (length + 1) * weight)
+  arrivals = fitting.sum(((_, weight)) => Int(weight))
+  expect filled.mean_occupied().exact_text()
+    == if arrivals == 0 { "0" } else { fraction.Fraction(taken, arrivals).exact_text() }
+}

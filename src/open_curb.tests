@@ -210,3 +210,16 @@ test "matches a model that splits gaps, from motorcycles to buses" (
 }
 
 test "matches that model on a block of 150 m" { check_against_estimate(town, 300) }
+
+type Scale = Int where 1 <= it <= 1_000_000_000_000
+
+test "counts of vehicles give the same figures as their proportions" (
+  mix: SmallMix,
+  scale: Scale,
+  length: ShortCurb,
+) {
+  few = filled(traffic_of(mix.map(((size, weight)) => (Int(size), Int(weight)))), length)
+  many = filled(traffic_of(mix.map(((size, weight)) => (Int(size), scale * weight))), length)
+  expect chances(many) == chances(few)
+  expect many.mean_occupied().exact_text() == few.mean_occupied().exact_text()
+}
