@@ -178,3 +178,43 @@ test "a reader can check the report's rows against each other" (
     )
   }
 }
+
+// Returns each number of cars that a table names, with the chance that it shows.
+fn chances_in(table: Str) -> List<(Int, Text)> {
+  var chances = List<(Int, Text)>()
+  for line in table.lines()[1..] {
+    (first, last, shown) = match line.words().list() {
+      ["each", "of", fewest, "to", most, chance] => (fewest, most, chance)
+      [count, chance, ..] => (count, count, chance)
+      else => panic("a row has a count and a chance")
+    }
+
+    for cars in count_in(first)..=count_in(last) { chances.push((cars, shown)) }
+  }
+
+  chances
+}
+
+fn count_in(word: Str) -> Int { word.to_int() else panic("it's a count") }
+
+type BlockLength = Int where 1 <= it <= 120
+type BlockLengths = List<BlockLength> where it.size <= 8
+
+test "every chance is printed once, beside its own number of cars" (
+  lengths: BlockLengths,
+  precision: Precision,
+) {
+  street = street_of(lengths.map(length => Curb { name: "Elm", length }))
+  all_advice = street.advise()
+  var whole = outcomes.empty(0)
+  for advice in all_advice { whole = whole.beside(advice.open) }
+
+  report = write(street, all_advice, precision)
+  tables = report.split_text("\n\n").filter(block => block.starts_with("Cars on open curb"))
+  expect tables.map(table => chances_in(table))
+    == (all_advice.map(advice => advice.open) + [whole]).map(open => {
+      open.distribution().map(((cars, chance)) => {
+        (cars, if precision is :exact { chance.exact_text() } else { percent(chance) })
+      })
+    })
+}
