@@ -12,7 +12,12 @@
    the gap, whether a vehicle, a driveway or the corner is there.
 4. **What does a driver do whose vehicle doesn't fit?** Drives on. Each gap or bay goes to the next
    vehicle that fits it, however rare that vehicle is. So the figures are for a street that has
-   filled up from empty, and nobody leaves.
+   filled up from empty, and nobody leaves. This can decide the advice: one 2 m motorcycle in 10,000
+   vehicles takes the example's 29 m from 4.26 cars to 5.08, so open curb wins in place of bays. The
+   alternative is to stop after some number of arrivals.
+5. **Should bays have to suit the common car?** We only require the shares that are given, and every
+   vehicle counts as one car. With that motorcycle and 3 m bays on offer, the advice for 29 m is two
+   van bays and five motorcycle bays. The alternative is to require each vehicle's share of the mix.
 
 ## Rules that must always hold
 

@@ -92,14 +92,15 @@ Only tested:
 - That each case is as likely as it should be, so that the chances and averages are the right ones.
   On open curb they're compared with a model that parks one car at a time (up to 21 m), with one
   that splits gaps (up to 150 m), with averages that are worked out another way at 362.5 m, and with
-  Flory's result for pairs on a chain. The street's chances, and which vehicle gets a bay, are
-  compared with cases worked by hand.
+  Flory's result for pairs on a chain. The street's chances are compared with cases worked by hand,
+  and a bay's occupied length with the weighted average for generated mixes.
 - That the street's occupied and wasted lengths as recommended are each the sum of the stretches'.
 - That the report has a row for each bay length by itself, which of two equally good layouts is
-  recommended, and how leftover curb lengthens bays.
-- Reading the street, and rounding and printing the report. Generated reports with up to three
-  required shares are read back, and each layout's row, the recommendation and the totals are
-  checked.
+  recommended, how leftover curb lengthens bays, and that each stretch has its own curb's name.
+- Reading the street, and rounding and printing the report. Generated streets are written out and
+  read back. So are reports with up to three required shares, and their chances, each layout's row,
+  the recommendation and the totals are checked.
+- That a run doesn't panic, and that a slow one warns.
 
 Checked as it runs: dividing by a common factor leaves no remainder, and a share is only required
 for a vehicle in the mix.
