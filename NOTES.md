@@ -2,22 +2,7 @@
 
 ## Open questions about the spec
 
-1. **What is "the required share of longer vehicles"?** We take it as a share of the bays on each
-   stretch: `require van 20%` means that at least 20% of a stretch's bays hold a van and its
-   maneuvering space. So a stretch with two bays needs one for a van. It could also mean a share
-   across the whole street, which would allow more short bays.
-2. **Can two vehicles share maneuvering space?** We assume not. Each has its own, which lies inside
-   the stretch and counts as occupied. A bay has to hold it too, so the comparison is like for like.
-3. **Is the end of a stretch a "neighbor"?** We assume so. A driver who pulls up stops at one end of
-   the gap, whether a vehicle, a driveway or the corner is there.
-4. **What does a driver do whose vehicle doesn't fit?** Drives on. Each gap or bay goes to the next
-   vehicle that fits it, however rare that vehicle is. So the figures are for a street that has
-   filled up from empty, and nobody leaves. This can decide the advice: one 2 m motorcycle in 10,000
-   vehicles takes the example's 29 m from 4.26 cars to 5.08, so open curb wins in place of bays. The
-   alternative is to stop after some number of arrivals.
-5. **Should bays have to suit the common car?** We only require the shares that are given, and every
-   vehicle counts as one car. With that motorcycle and 3 m bays on offer, the advice for 29 m is two
-   van bays and five motorcycle bays. The alternative is to require each vehicle's share of the mix.
+None.
 
 ## Rules that must always hold
 
@@ -33,10 +18,19 @@
 
 ## Other rules
 
+- A required share is a share of the bays on each stretch, so with `require van 20%`, a stretch with
+  two bays needs one that holds a van.
+- Each vehicle has its own maneuvering space, which lies inside the stretch and counts as occupied.
+  A bay has to hold it too, so the comparison is like for like.
+- The end of a stretch is a neighbor. A driver who pulls up stops at one end of the gap, whether a
+  vehicle, a driveway or the corner is there.
+- A driver who doesn't fit drives on, and the street fills until nothing fits. Each gap or bay goes
+  to the next vehicle that fits it, however rare that vehicle is, and nobody leaves.
+- Bays have to meet only the shares that are given, and every vehicle counts as one car.
 - Drivers stop on whole half meters. One who stops anywhere is equally likely to take each position
   in the gap, including its two ends.
 - The layout that parks most is chosen, so the only thing that makes bays longer is a required
-  share. To keep bays from suiting just the smallest cars, require a share for the common car too.
+  share.
 - A bay that holds a longer vehicle counts toward a shorter vehicle's required share as well.
 - Open curb wins a tie with bays, since it needs no paint. The comparison is exact, so bays can win
   by a margin that's too small to show in the rounded report.

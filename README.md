@@ -28,6 +28,16 @@ It exits with 1 for a mistake in the street, 2 for a wrong option or a file that
 except `driveway`, and all but `maneuver` and `pull-up` can be repeated. To require nothing, write
 `require van 0%`.
 
+**List only the vehicles that are meant to count as cars.** Every vehicle counts as one car, and a
+gap waits for any vehicle that fits it. So one rare short vehicle, such as a motorcycle, can decide
+the advice: one of 2 m in 10,000 takes the example's 29 m from 4.26 cars to 5.08, and open curb wins
+in place of bays.
+
+**Require a share for the common car,** to keep the bays from being too short for it. Bays have to
+meet only the shares that are given, so with that motorcycle and 3 m bays on offer, the advice for
+29 m is two van bays and five motorcycle bays. With `require family 100%`, every bay has to hold a
+family car.
+
 ## Reading the report
 
 Each stretch gets a section like this one, and totals for the whole street come last.
