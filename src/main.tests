@@ -57,3 +57,56 @@ test "--exact prints fractions" with scenarios {
     expect lines.has("2 x 5 m 2 10 m 0 m 2 of 2")
   })
 }
+
+// The example's traffic and bays, which take 7 lines.
+const town_lines = """
+  vehicle small 8 30
+  vehicle family 9 55
+  vehicle van 12 15
+  maneuver 2
+  pull-up 40%
+  bays 5.5m 7m
+  require van 20%
+  """
+
+fn headings_in(output: Str) -> List<Str> { output.lines().filter(line => line.starts_with("==")) }
+
+test "numbered curbs keep their numbers, and get the advice of any other" with scenarios {
+  with_tool(() => {
+    numbered = run_command("", input: "{town_lines}\ncurb 29m Block #1\ncurb 29m Block #2\n")
+    expect headings_in(numbered.stdout) == [
+      "== Block #1: 0 m to 29 m (29 m usable) ==",
+      "== Block #2: 0 m to 29 m (29 m usable) ==",
+      "== Whole street: 2 stretches (58 m usable) ==",
+    ]
+
+    plain = run_command("", input: "{town_lines}\ncurb 29m Block 1\ncurb 29m Block 2\n")
+    expect numbered == CommandResult { stdout: plain.stdout.replace("Block ", "Block #") }
+  })
+}
+
+test "every other # starts a comment" with scenarios {
+  street = """
+    #1 of 2 surveys
+    {town_lines.replace("maneuver 2", "maneuver 2 #2 half meters")}
+    curb 12m Lot#4 # beside #5
+    curb 7m #7
+    curb 10m Lot #B #9
+    driveway 6m 10m #12
+    """
+  with_tool(() => {
+    expect headings_in(run_command("", input: street).stdout) == [
+      "== Lot#4: 0 m to 12 m (12 m usable) ==",
+      "== #7: 0 m to 7 m (7 m usable) ==",
+      "== Lot: 0 m to 6 m (6 m usable) ==",
+      "== Whole street: 3 stretches (25 m usable) ==",
+    ]
+  })
+}
+
+test "a driveway after a curb's number is refused" with scenarios {
+  with_tool(() => {
+    expect run_command("", input: "{town_lines}\ncurb 61m Mill Lane #2 driveway 29m 33.5m\n")
+      == refused(1, "line 8: a driveway needs a line of its own")
+  })
+}
