@@ -234,3 +234,70 @@ test "meters are accepted just when they're whole half meters" (meters: u32, zer
     expect length == if centimeters % 50 == 0 { Length.of(centimeters / 50) } else { none }
   }
 }
+
+// The pieces that names and comments are made of, in any order.
+type Digit = Int where 0 <= it <= 9
+type Piece = letter | digit(Digit) | number(Digit) | space | tab
+
+fn text_of(pieces: [Piece]) -> Text {
+  pieces
+    .map(piece => match piece {
+      :letter => "é"
+      :digit(digit) => "{digit}"
+      :number(digit) => "#{digit}"
+      :space => " "
+      :tab => "\t"
+    })
+    .join("")
+}
+
+test "a curb's name reads back with all of its numbers, and none of its comment" (
+  pieces: List<Piece>,
+  remark: List<Piece>,
+) {
+  written = text_of(pieces)
+  if written.is_blank() { return }  // A curb needs a name.
+
+  name = written.words().list().join(" ")
+  comment_starts = ["# ", "#B", "#٣", "#-", "#/", "#:", "##1"]
+  for before in ["curb 29m ", " \tcurb  58\t"] {
+    line = "{sample}\n{before}{written}"
+    expect parse(line).curbs[2] == Curb { name, length: 58 }
+    expect parse("{line}#") == parse(line)
+    for start in comment_starts {
+      expect parse("{line}{start}{text_of(remark)}") == parse(line)
+    }
+  }
+}
+
+fn outcome_of(text: Str) -> (Street?, Mistake?) {
+  street = parse(text) catch mistake { return (none, mistake) }
+  (street, none)
+}
+
+test "outside a curb's name, any # starts a comment" (remark: List<Piece>, digit: Digit) {
+  lines = sample.lines()
+  for index, line in lines {
+    before = lines[..index].join("\n")
+    after = lines[index + 1..].join("\n")
+    words = line.words().list()
+    outside_name = if words is ["curb", length, ..] { "curb {length}".size } else { line.size }
+    for at in 0..=outside_name {
+      expect outcome_of("{before}\n{line[..at]}#{digit}{text_of(remark)}\n{after}")
+        == outcome_of("{before}\n{line[..at]}\n{after}")
+    }
+  }
+}
+
+test "a curb's number doesn't hide a measurement in its name" (digit: Digit, rest: List<Piece>) {
+  number = "#{digit}{text_of(rest)}"
+  for name in [
+    "{number} driveway 29m 33.5m",
+    "Oak driveway 29m 33.5m{number}",
+    "driveway 58 67 {number}",
+  ] {
+    expect refusal("curb 61m {name}") == "a driveway needs a line of its own"
+  }
+
+  expect refusal("curb 61 m{number}") == refusal("curb 61 m")
+}
