@@ -15,6 +15,8 @@ None.
 7. No bays of the chosen lengths that meet the required shares park more cars than what's
    recommended.
 8. The street's averages are the sums of its stretches'.
+9. A `#` followed by a digit is never dropped from a curb's name, unless it's in a comment that
+   another `#` began.
 
 ## Other rules
 
@@ -39,9 +41,10 @@ None.
   kind of vehicle use them.
 - A bay that's too short for every vehicle parks nothing. It's shown, but never recommended.
 - Driveways may overlap and come in any order. One that runs past the end of its curb is refused.
-- Any of Unicode's line breaks ends a line. A `#` starts a comment, even in a name.
+- Any of Unicode's line breaks ends a line, and a tab counts as a space.
 - A curb's name can't hide a measurement: one that holds `driveway START END` is refused. So is one
-  that starts with a lower-case unit after a plain length, as in `curb 61 m Mill Lane`.
+  that starts with a lower-case unit after a plain length, as in `curb 61 m Mill Lane`. Both are
+  refused even if a number is joined to the end, as in `driveway 29m 33.5m#1`.
 - Percentages in the input are whole numbers. A `require` line comes after its vehicle.
 - Printed numbers have two places, and a tie rounds to the even digit, so that the printed lengths
   add up too. A chance is never rounded to 0% or 100%, and chances below 0.01% share a row.

@@ -28,6 +28,11 @@ It exits with 1 for a mistake in the street, 2 for a wrong option or a file that
 except `driveway`, and all but `maneuver` and `pull-up` can be repeated. To require nothing, write
 `require van 0%`.
 
+A `#` starts a comment, with one exception. In a curb's name, which starts after its length and a
+space, a `#` that's directly followed by a digit from 0 to 9 is part of the name. So `Lot#4` and
+`#7` are names, `curb 29m Block #1 # north side` is named "Block #1", and `curb 29m Lot #B` is named
+"Lot".
+
 **List only the vehicles that are meant to count as cars.** Every vehicle counts as one car, and a
 gap waits for any vehicle that fits it. So one rare short vehicle, such as a motorcycle, can decide
 the advice: one of 2 m in 10,000 takes the example's 29 m from 4.26 cars to 5.08, and open curb wins

@@ -37,8 +37,7 @@ type Draft {
 pub fn parse(text: Str) -> Street {
   var draft = Draft {}
   for index, line in with_plain_line_breaks(text).lines() {
-    (before_comment, _) = line.cut('#')
-    words = before_comment.words().list()
+    words = without_comment(line).words().list()
     first = words.first() else continue
     draft.add(read_keyword(first), words[1..]) catch e {
       fail Mistake { line: index + 1, message: e.message }
@@ -57,6 +56,23 @@ fn with_plain_line_breaks(text: Str) -> Text {
   }
 
   plain
+}
+
+// A # starts a comment, unless it's in a curb's name and a digit follows it, as in "Block #1".
+fn without_comment(line: Str) -> Str {
+  first_mark = line.find('#') else return line
+  if not reaches_name(line[..first_mark + 1]) { return line[..first_mark] }
+
+  for at in first_mark..line.size {
+    if line[at] == '#' and line.get(at + 1) is not some('0'..='9') { return line[..at] }
+  }
+
+  line
+}
+
+// A curb's name starts at the third word of its line.
+fn reaches_name(line_start: Str) -> Bool {
+  line_start.words().list() is [keyword, _, _, ..] and keyword == Keyword.curb.word
 }
 
 fn Draft.add(edit self, keyword: Keyword, operands: [Str]) {
@@ -104,7 +120,10 @@ fn Draft.add_requirement(edit self, name: Str, percent: Str) {
 
 // A name takes the rest of its line, so it could hide a measurement.
 fn Draft.add_curb(edit self, length: Str, name: [Str]) {
-  if length.parse_digits(10) is not none and name.first() is some(word) and is_unit(word) {
+  require not name.is_empty()
+
+  word = without_number(name[0])
+  if length.parse_digits(10) is not none and is_unit(word) {
     hint = "write half meters, as in 9, or meters with no space, as in 4.5m"
     fail BadLine { message: "\"{length} {word}\" isn't a length: {hint}" }
   }
@@ -124,13 +143,17 @@ fn is_unit(word: Str) -> Bool {
 fn holds_driveway(words: [Str]) -> Bool {
   for at in 2..words.size {
     if words[at - 2].ends_with(Keyword.driveway.word)
-        and words[at - 1..at + 1].all(word => parse_length(word) is not none) {
+        and parse_length(words[at - 1]) is not none
+        and parse_length(without_number(words[at])) is not none {
       return true
     }
   }
 
   false
 }
+
+// A curb's number can follow a measurement with no space, as in "33.5m#1".
+fn without_number(word: Str) -> Str { word.cut('#').0 }
 
 fn Draft.add_driveway(edit self, start: Length, end: Length) {
   edit curb = @curbs.last() else fail BadLine { message: "a driveway has to come after its curb" }
