@@ -110,3 +110,23 @@ test "a driveway after a curb's number is refused" with scenarios {
       == refused(1, "line 8: a driveway needs a line of its own")
   })
 }
+
+// These 5 lines make even the longest stretch quick to work out.
+const tidy_lines = """
+  vehicle car 4.5m 1
+  maneuver 0.5m
+  pull-up 100%
+  bays 5.5m
+  require car 100%
+  """
+
+fn refused_as_too_long(line: Int, length: Str) -> CommandResult {
+  refused(1, "line {line}: this curb has a stretch of {length}, and the limit is 1000 m")
+}
+
+test "a stretch that's just over 1000 m is refused" with scenarios {
+  with_tool(() => {
+    expect run_command("", input: "{tidy_lines}\ncurb 1000.5m Promenade\n")
+      == refused_as_too_long(6, "1000.5 m")
+  })
+}
