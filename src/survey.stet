@@ -34,7 +34,17 @@ type Draft {
   curbs: List<Curb> = [],
 }
 
+// The limit of 1000 m is written out here, so that a slip in the code's can't hide.
+spec fn is_within_limit(curb: Curb) -> Bool {
+  every stretch in curb.stretches() { stretch.end - stretch.start <= 2 * 1000 }
+}
+
 pub fn parse(text: Str) -> Street {
+  // No figures are ever worked out for a stretch that's too long.
+  claim if succeeds {
+    every curb in result.curbs { is_within_limit(curb) }
+  }
+
   var draft = Draft {}
   for index, line in with_plain_line_breaks(text).lines() {
     words = without_comment(line).words().list()

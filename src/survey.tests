@@ -301,3 +301,29 @@ test "a curb's number doesn't hide a measurement in its name" (digit: Digit, res
 
   expect refusal("curb 61 m{number}") == refusal("curb 61 m")
 }
+
+// A curb is laid out as stretches, each with a driveway after it but for the last.
+type StretchLength = Int where it == 1 or 1999 <= it <= 2002 or it == 61_000
+type StretchLengths = List<StretchLength> where 1 <= it.size <= 4
+type LaidOutCurbs = List<(StretchLengths, Bool)> where it.size <= 4
+
+test "a street is refused just for its first stretch over 1000 m, if nothing else is wrong" (
+  curbs: LaidOutCurbs,
+) {
+  var text: Text = sample, first_too_long: Mistake? = none
+  for (stretches, is_reversed) in curbs {
+    text.add("\n\n# The next curb.\ncurb {stretches.sum() + stretches.size - 1} Promenade")
+    if first_too_long is none and stretches.first_where(length => length > 2000) is some(length) {
+      message = "this curb has a stretch of {F64(length) / 2.0} m, and the limit is 1000 m"
+      first_too_long = Mistake { line: text.lines().size, message }
+    }
+
+    var starts = List.filled_by(stretches.size - 1, at => stretches[..at + 1].sum() + at)
+    if is_reversed { starts.reverse() }
+    for start in starts { text.add("\ndriveway {start} {start + 1}") }
+  }
+
+  expect outcome_of(text).1 == first_too_long
+  expect mistake_in("{text}\nkerb").line == text.lines().size + 1
+  expect mistake_in(text.replace("maneuver 2", "")) == missing(:maneuver)
+}
