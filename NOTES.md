@@ -17,6 +17,8 @@ None.
 8. The street's averages are the sums of its stretches'.
 9. A `#` followed by a digit is never dropped from a curb's name, unless it's in a comment that
    another `#` began.
+10. A street with no other mistake is refused just when one of its stretches is longer than 1000 m,
+    and before any figures are worked out.
 
 ## Other rules
 

@@ -28,6 +28,11 @@ It exits with 1 for a mistake in the street, 2 for a wrong option or a file that
 except `driveway`, and all but `maneuver` and `pull-up` can be repeated. To require nothing, write
 `require van 0%`.
 
+**A stretch may be 1000 m long at most.** A curb or a street may be any length, if driveways break
+it up. A street with a longer stretch is refused before any figures are worked out. The message
+gives the first such stretch's length and the line of its `curb`, unless there's another mistake to
+report.
+
 A `#` starts a comment, with one exception. In a curb's name, which starts after its length and a
 space, a `#` that's directly followed by a digit from 0 to 9 is part of the name. So `Lot#4` and
 `#7` are names, `curb 29m Block #1 # north side` is named "Block #1", and `curb 29m Lot #B` is named
@@ -69,7 +74,7 @@ model assumes.
 
 ## How long it takes
 
-There's no limit on size, but exact fractions grow quickly. With the example's vehicles on four
+Exact fractions grow quickly, so even a stretch that's within the limit can be slow. With the example's vehicles on four
 cores, an unbroken stretch of 200 m takes half a second, 300 m takes 3 s and 500 m takes 45 s.
 Doubling a long stretch takes about 40 times as long. The totals for 50 stretches of up to 100 m
 take under a second, and for 300 of them 45 s. Short vehicles cost time too: one that takes 1.5 m
@@ -82,6 +87,8 @@ the report is written from. They cover every street, but say nothing of a run th
 
 Proved:
 
+- A street with no other mistake is refused just when one of its stretches is longer than 1000 m.
+  Otherwise the check leaves it as it was read.
 - The stretches are exactly the curb that isn't driveway, none overlaps another, and each gets its
   own advice.
 - Every chance and average is counted from a list of cases, each with its own vehicles and gaps. In
@@ -115,6 +122,9 @@ Only tested:
 - Reading the street, and rounding and printing the report. Generated streets are written out and
   read back. So are reports with up to three required shares, and their chances, each layout's row,
   the recommendation and the totals are checked.
+- Which `#` is part of a name, with generated names and comments.
+- That the refusal of a long stretch names the first one and its line, and comes before any figures
+  and after any other mistake.
 - That a run doesn't panic, and that a slow one warns.
 
 Checked as it runs: dividing by a common factor leaves no remainder, and a share is only required

@@ -3,9 +3,11 @@ import ./advice { Street }
 import ./bays { Policy, Requirement }
 import ./curb { Curb, Length, Span }
 import ./outcomes { Weight }
+import ./report
 import ./traffic { Percent, PositiveLength, Traffic, Vehicle }
 
 const punctuation = ascii_set(".,:;()")
+const max_stretch_length: Length = 2000  // This is 1000 m.
 
 // `line` is none if the mistake is a line that's missing.
 pub data Mistake { line: Int?, message: Text }
@@ -24,6 +26,8 @@ table Keyword | word: Str  | operands: Str {
 
 fn Keyword.usage(self) -> Text { "{@word} {@operands}" }
 
+type ListedCurb { line: Int, curb: Curb }
+
 // What has been read so far.
 type Draft {
   vehicles: List<Vehicle> = [],
@@ -31,7 +35,7 @@ type Draft {
   pull_up: Percent? = none,
   bay_lengths: List<PositiveLength> = [],
   requirements: List<Requirement> = [],
-  curbs: List<Curb> = [],
+  curbs: List<ListedCurb> = [],
 }
 
 // The limit of 1000 m is written out here, so that a slip in the code's can't hide.
@@ -45,16 +49,49 @@ pub fn parse(text: Str) -> Street {
     every curb in result.curbs { is_within_limit(curb) }
   }
 
+  // A street with no other mistake is refused just for that, and is otherwise left as it was read.
+  claim if read_lines(text) returns lines and lines.finish() returns as_read {
+    if every curb in as_read.curbs { is_within_limit(curb) } {
+      succeeds and result == as_read
+    } else {
+      fails
+    }
+  }
+
+  draft = read_lines(text)
+  street = draft.finish()
+
+  // This comes last, since any other mistake is reported in preference.
+  for listed in draft.curbs { listed.check_stretches() }
+  street
+}
+
+fn read_lines(text: Str) -> Draft {
   var draft = Draft {}
   for index, line in with_plain_line_breaks(text).lines() {
     words = without_comment(line).words().list()
     first = words.first() else continue
-    draft.add(read_keyword(first), words[1..]) catch e {
+    draft.add(index + 1, read_keyword(first), words[1..]) catch e {
       fail Mistake { line: index + 1, message: e.message }
     }
   }
 
-  draft.finish()
+  draft
+}
+
+fn ListedCurb.check_stretches(self) {
+  claim succeeds == is_within_limit(@curb)
+
+  for stretch in @curb.stretches() {
+    if stretch.length() > max_stretch_length {
+      length = report.meters(stretch.length())
+      limit = report.meters(max_stretch_length)
+      fail Mistake {
+        line: @line,
+        message: "this curb has a stretch of {length}, and the limit is {limit}",
+      }
+    }
+  }
 }
 
 // An editor may show any of these as the end of a line. If one were missed here, the next line
@@ -85,7 +122,7 @@ fn reaches_name(line_start: Str) -> Bool {
   line_start.words().list() is [keyword, _, _, ..] and keyword == Keyword.curb.word
 }
 
-fn Draft.add(edit self, keyword: Keyword, operands: [Str]) {
+fn Draft.add(edit self, line: Int, keyword: Keyword, operands: [Str]) {
   match (keyword, operands) {
     (:vehicle, [name, length, weight]) => @add_vehicle(name, length, weight)
     (:maneuver, [length]) => {
@@ -100,7 +137,7 @@ fn Draft.add(edit self, keyword: Keyword, operands: [Str]) {
       @bay_lengths.push_unique(read_positive_length(length))
     }
     (:required, [name, percent]) => @add_requirement(name, percent)
-    (:curb, [length, _, ..]) => @add_curb(length, operands[1..])
+    (:curb, [length, _, ..]) => @add_curb(line, length, operands[1..])
     (:driveway, [start, end]) => @add_driveway(read_length(start), read_length(end))
     else => fail BadLine { message: "expected \"{keyword.usage()}\"" }
   }
@@ -129,7 +166,7 @@ fn Draft.add_requirement(edit self, name: Str, percent: Str) {
 }
 
 // A name takes the rest of its line, so it could hide a measurement.
-fn Draft.add_curb(edit self, length: Str, name: [Str]) {
+fn Draft.add_curb(edit self, line: Int, length: Str, name: [Str]) {
   require not name.is_empty()
 
   word = without_number(name[0])
@@ -142,7 +179,8 @@ fn Draft.add_curb(edit self, length: Str, name: [Str]) {
     fail BadLine { message: "a driveway needs a line of its own" }
   }
 
-  @curbs.push(Curb { name: name.join(" "), length: read_positive_length(length) })
+  curb = Curb { name: name.join(" "), length: read_positive_length(length) }
+  @curbs.push(ListedCurb { line, curb })
 }
 
 // A capital makes it a name, as in "M Street".
@@ -166,16 +204,16 @@ fn holds_driveway(words: [Str]) -> Bool {
 fn without_number(word: Str) -> Str { word.cut('#').0 }
 
 fn Draft.add_driveway(edit self, start: Length, end: Length) {
-  edit curb = @curbs.last() else fail BadLine { message: "a driveway has to come after its curb" }
+  edit listed = @curbs.last() else fail BadLine { message: "a driveway has to come after its curb" }
   if start >= end {
     fail BadLine { message: "a driveway has to end after it starts" }
   }
 
-  if end > curb.length {
+  if end > listed.curb.length {
     fail BadLine { message: "the driveway runs past the end of its curb" }
   }
 
-  curb.driveways.push(Span { start, end })
+  listed.curb.driveways.push(Span { start, end })
 }
 
 // Nothing has a default, since a forgotten line would quietly change the recommendations.
@@ -188,7 +226,7 @@ fn Draft.finish(self) -> Street {
   if @curbs.is_empty() { fail missing(:curb) }
 
   Street {
-    curbs: @curbs,
+    curbs: @curbs.map(listed => listed.curb),
     traffic: Traffic { vehicles: @vehicles, maneuvering_space, pull_up },
     policy: Policy { bay_lengths: @bay_lengths.sorted(), requirements: @requirements },
   }

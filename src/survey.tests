@@ -183,7 +183,8 @@ test "a street reads back whole, however its lines end" (
     text.add("{line}{comment}{style.ending.text}")
   }
 
-  expect parse(text) == street
+  // The stretches here may be of any length, so this stops short of the check of their limit.
+  expect read_lines(text).finish() == street
   expect mistake_in("{text}kerb").line == lines_for(street).size + 1
 }
 
@@ -216,7 +217,8 @@ const lines_with_lengths: List<Text> = [
 test "a number with a unit is never read as half meters" (number: u16) {
   for line in lines_with_lengths {
     for unit in "m m. (m) meter meters metre metres cm km ft feet yd yards".words() {
-      expect parse(sample + "\n" + line.replace("_", "{number} {unit}")) fails Mistake { .. }
+      // `parse` could also fail for a stretch that's too long, which would hide a misread unit.
+      expect read_lines(sample + "\n" + line.replace("_", "{number} {unit}")) fails Mistake { .. }
     }
   }
 }

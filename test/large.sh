@@ -17,3 +17,15 @@ grep -qxF 'Recommended: paint 11 x 7 m + 41 x 5.5 m' out
 } | "$PROGRAM" > out
 grep -qxF '== Whole street: 200 stretches (5800 m usable) ==' out
 grep -q '^as recommended  *1000.00 ' out
+
+# The longest stretch that's allowed is quick if all of the drivers pull up.
+{ traffic; echo 'curb 1000m Promenade'; } | sed 's/^pull-up.*/pull-up 100%/' | "$PROGRAM" > out
+grep -qxF '== Promenade: 0 m to 1000 m (1000 m usable) ==' out
+
+# A longer one is refused at once, even if a slow one comes before it.
+code=0
+{ traffic; echo 'curb 1000m Dike'; echo 'curb 61000 Mill Lane'; } > street
+timeout 10 "$PROGRAM" street > out 2> err || code=$?
+[ "$code" = 1 ]
+[ ! -s out ]
+grep -qF 'a stretch of 30500 m, and the limit is 1000 m' err
