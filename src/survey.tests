@@ -304,8 +304,16 @@ test "a curb's number doesn't hide a measurement in its name" (digit: Digit, res
   expect refusal("curb 61 m{number}") == refusal("curb 61 m")
 }
 
+table StretchLength | half_meters: Int {
+  shortest          | 1
+  just_under        | 1999
+  at_limit          | 2000
+  just_over         | 2001
+  a_meter_over      | 2002
+  mistyped          | 61_000
+}
+
 // A curb is laid out as stretches, each with a driveway after it but for the last.
-type StretchLength = Int where it == 1 or 1999 <= it <= 2002 or it == 61_000
 type StretchLengths = List<StretchLength> where 1 <= it.size <= 4
 type LaidOutCurbs = List<(StretchLengths, Bool)> where it.size <= 4
 
@@ -313,7 +321,8 @@ test "a street is refused just for its first stretch over 1000 m, if nothing els
   curbs: LaidOutCurbs,
 ) {
   var text: Text = sample, first_too_long: Mistake? = none
-  for (stretches, is_reversed) in curbs {
+  for (lengths, is_reversed) in curbs {
+    stretches = lengths.map(length => length.half_meters)
     text.add("\n\n# The next curb.\ncurb {stretches.sum() + stretches.size - 1} Promenade")
     if first_too_long is none and stretches.first_where(length => length > 2000) is some(length) {
       message = "this curb has a stretch of {F64(length) / 2.0} m, and the limit is 1000 m"
