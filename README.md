@@ -74,11 +74,12 @@ model assumes.
 
 ## How long it takes
 
-Exact fractions grow quickly, so even a stretch that's within the limit can be slow. With the example's vehicles on four
-cores, an unbroken stretch of 200 m takes half a second, 300 m takes 3 s and 500 m takes 45 s.
-Doubling a long stretch takes about 40 times as long. The totals for 50 stretches of up to 100 m
-take under a second, and for 300 of them 45 s. Short vehicles cost time too: one that takes 1.5 m
-makes 300 m about 25 times as slow. A run that's still working after 3 s says so on standard error.
+Exact fractions grow quickly, so even a stretch that's within the limit can be slow. With the
+example's vehicles on four cores, an unbroken stretch of 200 m takes half a second, 300 m takes 3 s
+and 500 m takes 45 s. Doubling a long stretch takes about 40 times as long. The totals for 50
+stretches of up to 100 m take under a second, and for 300 of them 45 s. Short vehicles cost time
+too: one that takes 1.5 m makes 300 m about 25 times as slow. A run that's still working after 3 s
+says so on standard error.
 
 ## What's proved, and what's only tested
 
