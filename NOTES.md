@@ -10,20 +10,31 @@ None.
 2. No vehicle stands in another vehicle, or in its maneuvering space.
 3. Occupied and wasted lengths add up exactly to the usable curb.
 4. The chances are exact and add up to 100%, and parking stops only when nothing more fits.
-5. Bays are recommended only if the required share of them hold the longer vehicles.
-6. Bays are recommended only if they park more cars than open curb does on average.
-7. No bays of the chosen lengths that meet the required shares park more cars than what's
-   recommended.
+5. The recommended bays meet every required share: an ordinary one on each stretch, and an overall
+   one among all the bays that are painted on the street.
+6. Bays are recommended only if they park more cars than open curb does on average. That holds for
+   each stretch, or with an overall share, for the street as a whole.
+7. No other choice of bays of the chosen lengths that meets every share parks more cars on the
+   street than what's recommended.
 8. The street's averages are the sums of its stretches'.
 9. A `#` followed by a digit is never dropped from a curb's name, unless it's in a comment that
    another `#` began.
 10. A street with no other mistake is refused just when one of its stretches is longer than 1000 m,
     and before any figures are worked out.
+11. The plan's bays are exactly those recommended. Each lies inside its stretch, and none overlaps
+    another.
 
 ## Other rules
 
-- A required share is a share of the bays on each stretch, so with `require van 20%`, a stretch with
-  two bays needs one that holds a van.
+- An ordinary share is a share of the bays on each stretch, so with `require van 20%`, a stretch
+  with two bays needs one that holds a van.
+- A street has one overall share at most, and a vehicle has one share at most, of either kind. Only
+  `overall`, in lower case, may follow a share's percentage.
+- With an overall share, a tie in cars goes to the fewest painted stretches, then to the most bays
+  that hold the share's vehicle, and then to more bays on the first stretch where the numbers
+  differ. An open stretch has no bays. That goes for an overall share of 0% too.
+- With an overall share, a stretch's bays are as short as its numbers of bays and its ordinary
+  shares allow, before leftover curb lengthens them.
 - Each vehicle has its own maneuvering space, which lies inside the stretch and counts as occupied.
   A bay has to hold it too, so the comparison is like for like.
 - The end of a stretch is a neighbor. A driver who pulls up stops at one end of the gap, whether a
@@ -33,12 +44,12 @@ None.
 - Bays have to meet only the shares that are given, and every vehicle counts as one car.
 - Drivers stop on whole half meters. One who stops anywhere is equally likely to take each position
   in the gap, including its two ends.
-- The layout that parks most is chosen, so the only thing that makes bays longer is a required
+- What parks most is chosen, so the only thing that gives up a bay for longer ones is a required
   share.
 - A bay that holds a longer vehicle counts toward a shorter vehicle's required share as well.
 - Open curb wins a tie with bays, since it needs no paint. The comparison is exact, so bays can win
   by a margin that's too small to show in the rounded report.
-- The mixed layout wins a tie with bays of one length.
+- With no overall share, the mixed layout wins a tie with bays of one length.
 - Curb that's left over from the mixed layout lengthens its shortest bays, where that lets another
   kind of vehicle use them.
 - A bay that's too short for every vehicle parks nothing. It's shown, but never recommended.
