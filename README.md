@@ -6,6 +6,7 @@ that with painted bays, and recommends one or the other for each stretch between
     stet build
     tmp/main examples/mill-lane.txt
     tmp/main --exact < examples/mill-lane.txt    # fractions in place of rounded numbers
+    tmp/main --plan examples/mill-lane.txt       # where to paint, in place of the report
 
 It exits with 1 for a mistake in the street, 2 for a wrong option or a file that it can't read, and
 3 if it can't write the report.
@@ -71,6 +72,25 @@ The figures are for a street that has filled up until nothing fits. "Occupied" i
 space, and "Wasted" includes the slack inside bays. The layouts are the mix with the most bays that
 meets the required shares, if there is one, and each bay length by itself. NOTES.md lists what the
 model assumes.
+
+## The painting plan
+
+`--plan` prints the same advice for the crew, in place of the report.
+
+    Mill Lane: 0 m to 29 m: paint 1 x 7 m + 4 x 5.5 m
+      bay 1: 0 m to 7 m, holds van
+      bay 2: 7 m to 12.5 m, holds family
+      bay 3: 12.5 m to 18 m, holds family
+      bay 4: 18 m to 23.5 m, holds family
+      bay 5: 23.5 m to 29 m, holds family
+    Mill Lane: 33.5 m to 61 m: leave open
+    Bays for van (20%): 1 of 5
+    Cars: 9.02, against 8.28 on open curb
+
+Bays run end to end from the start of their stretch, longest first. They're measured from the start
+of their curb, and numbered through the whole street. "Holds" names the longest vehicle that fits
+with its maneuvering space, or the first listed of equally long ones. Each required share has a line
+that counts the whole street's bays. With `--exact`, the last line's numbers are fractions.
 
 ## How long it takes
 

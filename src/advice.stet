@@ -205,6 +205,18 @@ pub fn Street.advise(self) -> List<Advice> {
   all_advice
 }
 
+// Returns where each recommended bay goes, measured from the start of the curb.
+pub fn Advice.bays_to_paint(self) -> List<Span> {
+  layout = @recommended else return []
+  var spans = List<Span>(), start = @stretch.start
+  for bay in layout.bays {
+    spans.push(Span { start, end: start + bay })
+    start += bay
+  }
+
+  spans
+}
+
 // How the whole street ends up if it's all left open, and if the advice is followed.
 pub data Totals { open: Outcomes, recommended: Outcomes }
 

@@ -1,7 +1,8 @@
-// The `curb` command, which reads a street and prints its report.
+// The `curb` command, which reads a street and prints its report or its painting plan.
 import cli
 import io
 import system
+import ./plan
 import ./report
 import ./slow_runs { warn_if_slow }
 import ./survey
@@ -10,6 +11,7 @@ import ./survey
 data Options {
   file: cli.File?,  // the street's description, or else standard input
   exact: Bool,      // print fractions in place of rounded numbers
+  plan: Bool,       // print where to paint each bay, in place of the report
 }
 
 Options is cli.Cli { file as "FILE" }
@@ -30,7 +32,15 @@ fn main() -> u8 {
   }
 
   precision: report.Precision = if options.exact { :exact } else { :rounded }
-  output = warn_if_slow(() => report.write(street, street.advise(), precision))
+  output = warn_if_slow(() => {
+    all_advice = street.advise()
+    if options.plan {
+      plan.write(street, all_advice, precision)
+    } else {
+      report.write(street, all_advice, precision)
+    }
+  })
+
   io.with_stdout(print => print(output)) catch e {
     return report_error(3, "the output is incomplete: {e.text()}")
   }

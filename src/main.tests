@@ -162,3 +162,21 @@ test "the first stretch that's too long is named, unless there's another mistake
       == refused(1, "line 8: the driveway runs past the end of its curb")
   })
 }
+
+test "--plan says where to paint, in place of the report" with scenarios {
+  expected = """
+    Mill Lane: 0 m to 29 m: paint 1 x 7 m + 4 x 5.5 m
+      bay 1: 0 m to 7 m, holds van
+      bay 2: 7 m to 12.5 m, holds family
+      bay 3: 12.5 m to 18 m, holds family
+      bay 4: 18 m to 23.5 m, holds family
+      bay 5: 23.5 m to 29 m, holds family
+    Mill Lane: 33.5 m to 61 m: leave open
+    Bays for van (20%): 1 of 5
+    Cars: 9.02, against 8.28 on open curb
+
+    """
+  with_tool(() => {
+    expect run_command("--plan street") == CommandResult { stdout: expected }
+  })
+}

@@ -3,7 +3,7 @@ import printf
 import unicode
 import ./advice { Advice, Street, totals }
 import ./bays { Layout, Requirement }
-import ./curb { Length }
+import ./curb { Length, Span }
 import ./fraction { Fraction }
 import ./outcomes { Outcomes }
 import ./traffic { Traffic }
@@ -13,7 +13,7 @@ const bar_width = 40
 
 pub type Precision = rounded | exact
 
-fn Precision.write(self, number: Fraction) -> Text {
+pub fn Precision.write(self, number: Fraction) -> Text {
   match self {
     :rounded => number.rounded_text()
     :exact => number.exact_text()
@@ -42,17 +42,21 @@ fn street_section(street: Street, all_advice: [Advice], precision: Precision) ->
 }
 
 fn stretch_section(street: Street, advice: Advice, precision: Precision) -> Text {
-  stretch = advice.stretch
-  name = printf.replace_control_chars(advice.curb_name)
-  place = "{name}: {meters(stretch.start)} to {meters(stretch.end)}"
   parts = [
-    heading("{place} ({meters(stretch.length())} usable)"),
+    heading("{place_name(advice)} ({meters(advice.stretch.length())} usable)"),
     distribution_table(advice.open, precision),
     comparison_table(street, advice, precision),
     "Recommended: {recommendation(advice)}\n",
   ]
   parts.join("\n")
 }
+
+// As in "Mill Lane: 0 m to 29 m".
+pub fn place_name(advice: Advice) -> Text {
+  "{printf.replace_control_chars(advice.curb_name)}: {span_name(advice.stretch)}"
+}
+
+pub fn span_name(span: Span) -> Text { "{meters(span.start)} to {meters(span.end)}" }
 
 fn heading(title: Str) -> Text { "== {title} ==\n" }
 
@@ -91,8 +95,7 @@ fn bar(chance: Fraction) -> Text {
 
 fn comparison_table(street: Street, advice: Advice, precision: Precision) -> Text {
   requirements = street.policy.requirements
-  titles =
-    requirements.map(requirement => "Bays for {requirement.vehicle.name} ({requirement.share}%)")
+  titles = requirements.map(requirement => share_title(requirement))
   var rows: List<List<Text>> = [
     average_titles() + titles,
     averages("open curb", advice.open, precision),
@@ -121,13 +124,25 @@ fn averages(name: Str, outcomes: Outcomes, precision: Precision) -> List<Text> {
   ]
 }
 
+fn share_title(requirement: Requirement) -> Text {
+  "Bays for {requirement.vehicle.name} ({requirement.share}%)"
+}
+
+// Counts the whole street's recommended bays, as in "Bays for van (20%): 1 of 5".
+pub fn share_line(traffic: Traffic, all_advice: [Advice], requirement: Requirement) -> Text {
+  painted = all_advice.filter_map(advice => advice.recommended)
+  holding = painted.sum(layout => layout.bays_holding(traffic, requirement.vehicle))
+  title = printf.replace_control_chars(share_title(requirement))
+  "{title}: {holding} of {painted.sum(layout => layout.bays.size)}\n"
+}
+
 fn share_cell(traffic: Traffic, layout: Layout, requirement: Requirement) -> Text {
   holding = "{layout.bays_holding(traffic, requirement.vehicle)} of {layout.bays.size}"
   if layout.meets(traffic, requirement) { holding } else { "{holding}, too few" }
 }
 
 // As in "1 x 7 m + 4 x 5.5 m".
-fn layout_name(layout: Layout) -> Text {
+pub fn layout_name(layout: Layout) -> Text {
   layout.bays.chunks_by(bay => bay).map(run => "{run.size} x {meters(run[0])}").join(" + ")
 }
 
