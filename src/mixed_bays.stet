@@ -3,7 +3,7 @@ part proofs/mixed_bays
 
 import ./bays { Layout, Policy, Requirement, accommodates }
 import ./curb { Length }
-import ./traffic { PositiveLength, Traffic, is_usable, room_needed }
+import ./traffic { PositiveLength, Traffic, Vehicle, is_usable, room_needed }
 
 // The authority is willing to paint this bay, and some vehicle can use it.
 pub spec fn is_worth_painting(traffic: Traffic, policy: Policy, bay: PositiveLength) -> Bool {
@@ -54,6 +54,44 @@ pub fn best_layout(traffic: Traffic, policy: Policy, stretch_length: Length) -> 
   }
 
   Layout.of(stretch_length, lengthened(try best, lengths))
+}
+
+// Returns a layout for each number of bays that can meet the requirements, from no bays up, so that
+// `result[n]` has n. In each, as many bays as possible hold the vehicle, and the longest come
+// first.
+pub fn layouts_favoring(
+  traffic: Traffic,
+  policy: Policy,
+  stretch_length: Length,
+  vehicle: Vehicle,
+) -> List<Layout> {
+  lengths = useful_lengths(traffic, policy)
+  long_enough = lengths.first_where(bay => traffic.fits(vehicle, bay))
+  var layouts = List<Layout>()
+  for count in 0..stretch_length + 1 {
+    shortest = shortest_bays(traffic, policy, lengths, count) else break
+    var layout = Layout.of(stretch_length, shortest) else break
+    if long_enough is some(length) { layout = raised_to(layout, length) }
+    layouts.push(
+      Layout.of(stretch_length, lengthened(layout, lengths)) else panic("they still fit")
+    )
+  }
+
+  layouts
+}
+
+// Makes as many bays as there's room for at least this long. It starts with the first, which is the
+// longest and so takes the least curb to raise.
+fn raised_to(layout: Layout, length: PositiveLength) -> Layout {
+  var bays = copy layout.bays, spare = layout.stretch_length - bays.sum()
+  for edit bay in bays {
+    raised = max(bay, length)
+    if raised - bay > spare { break }
+    spare -= raised - bay
+    bay = raised
+  }
+
+  Layout.of(layout.stretch_length, bays) else panic("only spare curb was used")
 }
 
 // Returns the shortest chosen bay for each vehicle, from short to long. Any other bay takes more

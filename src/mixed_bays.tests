@@ -68,18 +68,67 @@ fn meets_shares(bays: [Int], shares: FewShares) -> Bool {
     and shares.all(((length, share)) => 100 * bays.count(bay => length < bay) >= share * bays.size)
 }
 
-test "no acceptable layout has more bays" (chosen: FewBays, shares: FewShares, room: ShortCurb) {
+fn traffic_and_policy(chosen: FewBays, shares: FewShares) -> (Traffic, Policy) {
   requirements = shares.map(((length, share)) => {
     Requirement { vehicle: Vehicle { name: "car", length, weight: 1 }, share }
   })
 
   vehicles = requirements.map(requirement => requirement.vehicle)
   policy = Policy { bay_lengths: chosen.map(bay => PositiveLength(bay)), requirements }
-  found = best_layout(Traffic { vehicles, maneuvering_space: 1, pull_up: 0 }, policy, room)
+  (Traffic { vehicles, maneuvering_space: 1, pull_up: 0 }, policy)
+}
+
+test "no acceptable layout has more bays" (chosen: FewBays, shares: FewShares, room: ShortCurb) {
+  (traffic, policy) = traffic_and_policy(chosen, shares)
+  found = best_layout(traffic, policy, room)
   bays = if found is some(layout) { layout.bays.map(bay => Int(bay)) } else { List<Int>() }
 
   expect meets_shares(bays, shares) and bays.all(bay => chosen.any(length => length == bay))
   for other in all_layouts(chosen.map(bay => Int(bay)), room) {
     if meets_shares(other, shares) { expect other.size <= bays.size }
+  }
+}
+
+fn favoring_vans(policy: Policy, stretch_length: Length) -> List<List<PositiveLength>> {
+  layouts_favoring(town, policy, stretch_length, van).map(layout => layout.bays)
+}
+
+test "each number of bays gets as many van bays as fit" {
+  expect favoring_vans(vans_need(0, [11, 14]), 47)
+    == [[], [14], [14, 14], [14, 14, 14], [14, 11, 11, 11]]
+  expect favoring_vans(vans_need(0, [11, 13]), 26) == [[], [11], [11, 11]]
+  expect favoring_vans(vans_need(0, [11, 14]), 10) == [[]]
+}
+
+test "van bays come before spare curb lengthens the others" {
+  expect favoring_vans(vans_need(0, [10, 11, 14]), 35)[3] == [14, 11, 10]
+  expect best_bays(vans_need(0, [10, 11, 14]), 35) == [11, 11, 11]
+}
+
+test "van bays don't take the curb that another share needs" {
+  requirements = [Requirement { vehicle: family, share: 100 }]
+  expect favoring_vans(Policy { bay_lengths: [10, 11, 14], requirements }, 35)[3] == [11, 11, 11]
+}
+
+test "no acceptable layout with as many bays has more that hold the vehicle" (
+  chosen: FewBays,
+  favored: Small,
+  other_shares: FewShares,
+  room: ShortCurb,
+) {
+  shares: FewShares = [(favored, Percent(0))] + other_shares.first_items(2)
+  (traffic, policy) = traffic_and_policy(chosen, shares)
+  found = layouts_favoring(traffic, policy, room, traffic.vehicles[0])
+    .map(layout => layout.bays.map(bay => Int(bay)))
+
+  for count, bays in found {
+    expect bays.size == count and bays.reversed().is_sorted()
+    expect meets_shares(bays, shares) and bays.all(bay => chosen.any(length => length == bay))
+  }
+
+  for other in all_layouts(chosen.map(bay => Int(bay)), room) {
+    if meets_shares(other, shares) {
+      expect other.count(bay => bay > favored) <= found[other.size].count(bay => bay > favored)
+    }
   }
 }
