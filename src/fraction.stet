@@ -46,6 +46,8 @@ pub fn divide_exactly(dividend: Nat, factor: Nat) -> Nat {
   division.quotient
 }
 
+pub fn least_common_multiple(a: Nat, b: Nat) -> Nat { a.mul(divide_exactly(b, a.gcd(b))) }
+
 pub fn Fraction.new(numerator: Size, denominator: Size = 1) -> Fraction {
   require denominator > 0
 

@@ -4,7 +4,7 @@
 // can overlap, and nothing can be counted twice or left out.
 import big { Nat }
 import ./curb { Length }
-import ./fraction { Fraction, Ratio, divide_exactly, plus, ratio, whole }
+import ./fraction { Fraction, Ratio, divide_exactly, least_common_multiple, plus, ratio, whole }
 import ./scenes { Measure, Scene, pairs, pairs_with_cars, repeated, total_amount, with_cars }
 
 // Think of `total` equally likely cases, which keeps all the arithmetic in whole numbers.
@@ -162,8 +162,7 @@ fn common_total(possibilities: [Possibility]) -> Nat {
 
   var multiple = whole(1)
   for possibility in possibilities {
-    total = possibility.outcomes.total
-    multiple = multiple.mul(divide_exactly(total, multiple.gcd(total)))
+    multiple = least_common_multiple(multiple, possibility.outcomes.total)
   }
 
   multiple
