@@ -1,12 +1,13 @@
 // Compares open curb with painted bays, and recommends one for each stretch.
 part proofs/advice
 
-import ./bays { Layout, Policy, uniform_layout }
+import ./bays { Layout, Policy, Requirement, uniform_layout }
 import ./curb { Curb, Length, Span }
 import ./fraction { Fraction, Ratio, added_up, are_equal, plus, ratio }
 import ./mixed_bays
 import ./open_curb
 import ./outcomes { Outcomes, empty, mean }
+import ./overall_share { Options }
 import ./parking_rules { all_keep_clear, is_full }
 import ./scenes { Measure }
 import ./traffic { PositiveLength, Traffic, is_usable }
@@ -14,6 +15,7 @@ import ./traffic { PositiveLength, Traffic, is_usable }
 // All that the authority supplies. Shares are only required for vehicles that come to park.
 pub data Street { curbs: List<Curb>, traffic: Traffic, policy: Policy }
   where policy.requirements.all(requirement => traffic.vehicles.has(requirement.vehicle))
+    and policy.requirements.count(requirement => requirement.is_overall) <= 1
 
 pub type Advice {
   pub readonly curb_name: Text,
@@ -105,14 +107,15 @@ fn layouts_to_compare(street: Street, stretch: Span) -> List<Layout> {
     layouts.push(mixed)
   }
 
-  for bay in street.policy.bay_lengths {
-    invariant has_the_best(street, stretch.length(), layouts)
-    invariant every layout in layouts { is_offered(street, layout) }
-
-    if bay <= stretch.length() { layouts.push_unique(uniform_layout(stretch.length(), bay)) }
-  }
-
+  add_uniform_layouts(edit layouts, street.policy, stretch.length())
   layouts
+}
+
+// Adds each chosen length that fits by itself, unless that layout is there already.
+fn add_uniform_layouts(edit layouts: List<Layout>, policy: Policy, length: Length) {
+  for bay in policy.bay_lengths {
+    if bay <= length { layouts.push_unique(uniform_layout(length, bay)) }
+  }
 }
 
 spec fn is_justified(street: Street, advice: Advice) -> Bool {
@@ -179,6 +182,23 @@ spec fn stretches_of(all_advice: [Advice]) -> [Span] { all_advice.map(advice => 
 // Returns advice for each stretch of each curb, in order.
 pub fn Street.advise(self) -> List<Advice> {
   claim stretches_of(result) == @curbs.flat_map(curb => curb.stretches())
+  claim every advice in result { fills_open_curb(self, advice) }
+  claim if every requirement in @policy.requirements { not requirement.is_overall } {
+    every advice in result {
+      is_justified(self, advice)
+        and passes_over_nothing(self, advice)
+        and cannot_be_beaten(self, advice)
+    }
+  }
+
+  separate = @advise_separately()
+  overall = @policy.overall_share() else return separate
+  @advise_together(separate, overall)
+}
+
+// Advises each stretch by itself, which takes no account of an overall share.
+fn Street.advise_separately(self) -> List<Advice> {
+  claim stretches_of(result) == @curbs.flat_map(curb => curb.stretches())
   claim every advice in result { is_justified(self, advice) }
   claim every advice in result { passes_over_nothing(self, advice) }
   claim every advice in result { cannot_be_beaten(self, advice) }
@@ -203,6 +223,35 @@ pub fn Street.advise(self) -> List<Advice> {
   }
 
   all_advice
+}
+
+// Returns advice for the same stretches, with the layouts that are best for the street as a whole.
+fn Street.advise_together(self, separate: [Advice], overall: Requirement) -> List<Advice> {
+  layouts = separate.map(advice => {
+    mixed_bays.layouts_favoring(@traffic, @policy, advice.stretch.length(), overall.vehicle)
+  })
+
+  options = List.filled_by(separate.size, at => {
+    Options {
+      open_cars: separate[at].open.mean_cars(),
+      most_holding: layouts[at].map(layout => layout.bays_holding(@traffic, overall.vehicle)),
+    }
+  })
+
+  bay_counts = overall_share.best_bay_counts(options, overall.share)
+  List.filled_by(separate.size, at => separate[at].revised(@policy, layouts[at][bay_counts[at]]))
+}
+
+// Recommends this layout, or open curb if it has no bays, and shows each chosen length after it.
+fn Advice.revised(self, policy: Policy, chosen: Layout) -> Advice {
+  var layouts = List<Layout>(), recommended: Layout? = none
+  if not chosen.bays.is_empty() {
+    layouts.push(chosen)
+    recommended = chosen
+  }
+
+  add_uniform_layouts(edit layouts, policy, @stretch.length())
+  Advice { ..self, layouts, recommended }
 }
 
 // Returns where each recommended bay goes, measured from the start of the curb.

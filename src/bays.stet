@@ -6,17 +6,23 @@ import ./parking_rules { is_footprint }
 import ./scenes { Scene }
 import ./traffic { Percent, PositiveLength, Traffic, Vehicle, is_usable, room_needed }
 
-// At least this share of a stretch's bays have to hold the vehicle.
-pub data Requirement { vehicle: Vehicle, share: Percent }
+// At least this share of each stretch's bays have to hold the vehicle. An overall share is of all
+// the street's bays together instead, and asks nothing of any one stretch.
+pub data Requirement { vehicle: Vehicle, share: Percent, is_overall: Bool = false }
 
 // What the authority is willing to paint.
 pub data Policy { bay_lengths: List<PositiveLength>, requirements: List<Requirement> }
 
-// Each required share of the bays is long enough for its vehicle, with room to maneuver.
+pub fn Policy.overall_share(self) -> Requirement? {
+  @requirements.first_where(requirement => requirement.is_overall)
+}
+
+// Each ordinary share of a stretch's bays is long enough for its vehicle, with room to maneuver.
 pub spec fn accommodates(traffic: Traffic, policy: Policy, bays: [PositiveLength]) -> Bool {
   every requirement in policy.requirements {
     needed = room_needed(traffic, requirement.vehicle)
-    100 * bays.count(bay => bay >= needed) >= requirement.share * bays.size
+    requirement.is_overall
+      or 100 * bays.count(bay => bay >= needed) >= requirement.share * bays.size
   }
 }
 
@@ -61,8 +67,10 @@ pub fn Layout.bays_holding(self, traffic: Traffic, vehicle: Vehicle) -> Size {
   @bays.count(bay => traffic.fits(vehicle, bay))
 }
 
-// Returns how many of `bay_count` bays have to hold the vehicle. It rounds up.
-pub fn Requirement.bays_needed(self, bay_count: Size) -> Int { (bay_count * @share).ceil_div(100) }
+// Returns how many of a stretch's `bay_count` bays have to hold the vehicle. It rounds up.
+pub fn Requirement.bays_needed(self, bay_count: Size) -> Int {
+  if @is_overall { 0 } else { (bay_count * @share).ceil_div(100) }
+}
 
 pub fn Layout.meets(self, traffic: Traffic, requirement: Requirement) -> Bool {
   @bays_holding(traffic, requirement.vehicle) >= requirement.bays_needed(@bays.size)
