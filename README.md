@@ -73,6 +73,35 @@ space, and "Wasted" includes the slack inside bays. The layouts are the mix with
 meets the required shares, if there is one, and each bay length by itself. NOTES.md lists what the
 model assumes.
 
+## A share of the whole street
+
+An ordinary share is rounded up on each stretch, so every short stretch needs its own van bay.
+
+    require van 20% overall
+
+This asks instead that at least 20% of all the bays painted, on all the curbs together, hold a van.
+Stretches that are left open add nothing to either count, and painting nothing meets the share. It
+counts as a `require` line, and a street may have just one. Other vehicles may have ordinary shares,
+which still hold on each stretch.
+
+The stretches are then advised together. Of the choices that meet every share, the advice has:
+
+1. the most cars on the whole street on average, compared exactly;
+2. then the fewest painted stretches;
+3. then the most bays that hold the overall share's vehicle;
+4. then more bays on the first stretch where the numbers of bays differ.
+
+Each stretch's bays are as short as those counts and its ordinary shares allow, and leftover curb
+then lengthens them.
+
+**It's the street that has to beat open curb,** so a stretch may be painted though it gains nothing
+or loses. The report then says "paint 1 x 7 m, for the overall share". Other stretches rely on those
+bays, so painting only part of the advice may not meet the share.
+
+A stretch's layouts are the recommended one, if any, and each bay length by itself. The share's
+column never says "too few", and the report ends with the street's count, as in "Bays for van (20%
+overall): 1 of 5".
+
 ## The painting plan
 
 `--plan` prints the same advice for the crew, in place of the report.

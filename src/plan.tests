@@ -74,8 +74,13 @@ test "the printed bays are the report's, end to end and longest first" (
   bay_lengths: BayLengths,
   curbs: Curbs,
   precision: Precision,
+  overall_at: Kind?,
 ) {
-  requirements = shares.map(((kind, share)) => Requirement { vehicle: town.vehicles[kind], share })
+  requirements = List.filled_by(shares.size, at => {
+    (kind, share) = shares[at]
+    Requirement { vehicle: town.vehicles[kind], share, is_overall: overall_at == at }
+  })
+
   street = Street {
     curbs: curbs.map(((driveway, usable)) => {
       Curb { name: "Elm", length: driveway + usable, driveways: [Span { start: 0, end: driveway }] }
@@ -112,8 +117,10 @@ test "the printed bays are the report's, end to end and longest first" (
 
   for each in requirements {
     holding = painted.count(bay => bay >= each.vehicle.length + 2)
+    scope = if each.is_overall { " overall" } else { "" }
+    expect 100 * holding >= each.share * painted.size
     expect lines.pop()
-      == "Bays for {each.vehicle.name} ({each.share}%): {holding} of {painted.size}"
+      == "Bays for {each.vehicle.name} ({each.share}%{scope}): {holding} of {painted.size}"
   }
 
   open = last_cars(report_text, "open curb")

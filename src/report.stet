@@ -23,6 +23,10 @@ pub fn Precision.write(self, number: Fraction) -> Text {
 pub fn write(street: Street, all_advice: [Advice], precision: Precision) -> Text {
   var sections = all_advice.map(advice => stretch_section(street, advice, precision))
   sections.push(street_section(street, all_advice, precision))
+  if street.policy.overall_share() is some(overall) {
+    sections.push(share_line(street.traffic, all_advice, overall))
+  }
+
   sections.join("\n")
 }
 
@@ -46,7 +50,7 @@ fn stretch_section(street: Street, advice: Advice, precision: Precision) -> Text
     heading("{place_name(advice)} ({meters(advice.stretch.length())} usable)"),
     distribution_table(advice.open, precision),
     comparison_table(street, advice, precision),
-    "Recommended: {recommendation(advice)}\n",
+    "Recommended: {recommendation(street, advice)}\n",
   ]
   parts.join("\n")
 }
@@ -60,9 +64,15 @@ pub fn span_name(span: Span) -> Text { "{meters(span.start)} to {meters(span.end
 
 fn heading(title: Str) -> Text { "== {title} ==\n" }
 
-fn recommendation(advice: Advice) -> Text {
-  if advice.recommended is some(layout) { return "paint {layout_name(layout)}" }
-  "open curb, as no layout both meets the required shares and parks more"
+fn recommendation(street: Street, advice: Advice) -> Text {
+  if advice.recommended is some(layout) {
+    gains = Fraction(layout.cars(street.traffic)).is_above(advice.open.mean_cars())
+    "paint {layout_name(layout)}{if gains { "" } else { ", for the overall share" }}"
+  } else if street.policy.overall_share() is none {
+    "open curb, as no layout both meets the required shares and parks more"
+  } else {
+    "open curb, in the best plan for the street"
+  }
 }
 
 fn distribution_table(open: Outcomes, precision: Precision) -> Text {
@@ -125,7 +135,8 @@ fn averages(name: Str, outcomes: Outcomes, precision: Precision) -> List<Text> {
 }
 
 fn share_title(requirement: Requirement) -> Text {
-  "Bays for {requirement.vehicle.name} ({requirement.share}%)"
+  scope = if requirement.is_overall { " overall" } else { "" }
+  "Bays for {requirement.vehicle.name} ({requirement.share}%{scope})"
 }
 
 // Counts the whole street's recommended bays, as in "Bays for van (20%): 1 of 5".

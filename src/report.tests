@@ -83,6 +83,39 @@ test "each required share has its own column" {
   ]
 }
 
+test "an overall share keeps its place among the columns, and never has too few" {
+  requirements = [
+    Requirement { vehicle: van, share: 25, is_overall: true },
+    Requirement { vehicle: family, share: 50 },
+  ]
+  policy = Policy { bay_lengths: [10, 11, 14], requirements }
+  street = Street { curbs: [Curb { name: "Elm", length: 45 }], traffic: town, policy }
+  report = write(street, street.advise(), :rounded)
+  expect average_tables(report)[0].map(row => ([row[0]] + row[4..]).join(" | ")) == [
+    "On average | Bays for van (25% overall) | Bays for family (50%)",
+    "open curb",
+    "1 x 7 m + 1 x 5.5 m + 2 x 5 m | 1 of 4 | 2 of 4",
+    "4 x 5 m | 0 of 4 | 0 of 4, too few",
+    "4 x 5.5 m | 0 of 4 | 4 of 4",
+    "3 x 7 m | 3 of 3 | 3 of 3",
+  ]
+  expect report.ends_with(" m\n\nBays for van (25% overall): 1 of 4\n")
+}
+
+test "a stretch that's painted at a loss says why" {
+  requirements = [
+    Requirement { vehicle: family, share: 50 },
+    Requirement { vehicle: van, share: 25, is_overall: true },
+  ]
+  curbs = [Curb { name: "Oak", length: 43 }, Curb { name: "Elm", length: 31 }]
+  policy = Policy { bay_lengths: [10, 11, 14], requirements }
+  street = Street { curbs, traffic: town, policy }
+  report = write(street, street.advise(), :rounded)
+  expect number_in(average_tables(report)[1][1][1]) > 2.0
+  expect report.lines().filter_map(line => line.strip_prefix("Recommended: "))
+    == ["paint 3 x 5.5 m + 1 x 5 m", "paint 2 x 7 m, for the overall share"]
+}
+
 fn number_in(cell: Str) -> F64 {
   cell.trim_suffix(" m").to_float() else panic("it's a number")
 }

@@ -136,7 +136,11 @@ fn Draft.add(edit self, line: Int, keyword: Keyword, operands: [Str]) {
     (:bays, [_, ..]) => for length in operands {
       @bay_lengths.push_unique(read_positive_length(length))
     }
-    (:required, [name, percent]) => @add_requirement(name, percent)
+    (:required, [name, percent]) => @add_requirement(name, percent, is_overall: false)
+    (:required, [name, percent, "overall"]) => @add_requirement(name, percent, is_overall: true)
+    (:required, [_, _, _, ..]) => fail BadLine {
+      message: "expected \"{keyword.usage()}\", and then \"overall\" or nothing",
+    }
     (:curb, [length, _, ..]) => @add_curb(line, length, operands[1..])
     (:driveway, [start, end]) => @add_driveway(read_length(start), read_length(end))
     else => fail BadLine { message: "expected \"{keyword.usage()}\"" }
@@ -155,14 +159,18 @@ fn Draft.add_vehicle(edit self, name: Str, length: Str, weight: Str) {
   })
 }
 
-fn Draft.add_requirement(edit self, name: Str, percent: Str) {
+fn Draft.add_requirement(edit self, name: Str, percent: Str, is_overall: Bool) {
   vehicle = @vehicles.first_where(each => each.name == name)
     else fail BadLine { message: "no vehicle above this line is named {name}" }
   if @requirements.any(requirement => requirement.vehicle.name == name) {
     fail BadLine { message: "there's already a required share for {name}" }
   }
 
-  @requirements.push(Requirement { vehicle, share: read_percent(percent) })
+  if is_overall and @requirements.any(requirement => requirement.is_overall) {
+    fail BadLine { message: "there's already an overall share" }
+  }
+
+  @requirements.push(Requirement { vehicle, share: read_percent(percent), is_overall })
 }
 
 // A name takes the rest of its line, so it could hide a measurement.

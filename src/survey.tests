@@ -95,6 +95,30 @@ test "refuses a line that it doesn't understand" {
     == "kerb isn't one of vehicle, maneuver, pull-up, bays, require, curb, driveway"
 }
 
+test "an overall share stands beside other vehicles' shares, or alone" {
+  overall = Requirement { vehicle: town.vehicles[1], share: 50, is_overall: true }
+  line = "require family 50% overall#of the street"
+  expect parse("{sample}\n{line}").policy.requirements
+    == [Requirement { vehicle: van, share: 20 }, overall]
+  expect parse(sample.replace("require van 20%", line)).policy.requirements == [overall]
+}
+
+test "a street has one overall share at most, and a vehicle one share of either kind" {
+  with_overall = "{sample}\nrequire family 50% overall"
+  expect mistake_in("{with_overall}\nrequire small 0% overall")
+    == Mistake { line: 14, message: "there's already an overall share" }
+  expect mistake_in("{with_overall}\nrequire family 5%")
+    == Mistake { line: 14, message: "there's already a required share for family" }
+  expect refusal("require van 5% overall") == "there's already a required share for van"
+}
+
+test "refuses any other word after a share" {
+  words = each("total", "Overall", "overall,", "overall overall", "5% overall")
+  expect refusal("require small 5% {words}")
+    == `expected "require VEHICLE PERCENT%", and then "overall" or nothing`
+  expect refusal("require small overall") == "overall isn't a whole percentage from 0% to 100%"
+}
+
 test "every kind of line is needed, but for driveways" {
   lines = ["vehicle car 9 1", "maneuver 0", "pull-up 0%", "bays 9", "require car 0%", "curb 9 Elm"]
   count = each(0..lines.size)
