@@ -1,0 +1,27 @@
+#!/bin/sh
+# Tests that the built program, $PROGRAM, plans 100 stretches of up to 60 m in under 10 seconds,
+# with the example's traffic and an overall share.
+set -eu
+
+# Prints a street with an overall share of $1 percent, and a curb for each length after that.
+street() {
+  grep -v -e '^curb' -e '^driveway' -e '^require' "$(dirname "$0")/../examples/mill-lane.txt"
+  echo "require van $1% overall"
+  shift
+  for length in "$@"; do echo "curb $length Block"; done
+}
+
+times_over() { for _ in $(seq "$1"); do echo "$2"; done; }
+
+# Five bays take 29 m with a van bay, and 27.5 m without. So 10% is met with nothing to spare.
+street 10 $(times_over 50 '27.5m 29m') | timeout 10 "$PROGRAM" --plan > out
+grep -qxF '  bay 500: 23.5 m to 29 m, holds family' out
+grep -qxF 'Bays for van (10% overall): 50 of 500' out
+
+# High shares of long stretches have been the slowest.
+for lengths in "$(seq 21 120)" "$(times_over 100 60m)"; do
+  for share in 1 37 79 99; do
+    street "$share" $lengths | timeout 10 "$PROGRAM" > out
+    tail -n 1 out | awk -v share="$share" '{ exit !($7 == "of" && 100 * $6 >= share * $8) }'
+  done
+done
