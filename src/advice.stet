@@ -111,8 +111,20 @@ fn layouts_to_compare(street: Street, stretch: Span) -> List<Layout> {
   layouts
 }
 
+spec fn is_uniform(policy: Policy, length: Length, layout: Layout) -> Bool {
+  layout.stretch_length == length and any bay in policy.bay_lengths {
+    every each in layout.bays { each == bay }
+  }
+}
+
 // Adds each chosen length that fits by itself, unless that layout is there already.
 fn add_uniform_layouts(edit layouts: List<Layout>, policy: Policy, length: Length) {
+  claim every layout in old layouts { layouts.has(layout) }
+  claim every bay in policy.bay_lengths { bay > length or layouts.has(uniform_layout(length, bay)) }
+  claim every layout in layouts {
+    (old layouts).has(layout) or is_uniform(policy, length, layout)
+  }
+
   for bay in policy.bay_lengths {
     if bay <= length { layouts.push_unique(uniform_layout(length, bay)) }
   }
@@ -244,6 +256,9 @@ fn Street.advise_together(self, separate: [Advice], overall: Requirement) -> Lis
 
 // Recommends this layout, or open curb if it has no bays, and shows each chosen length after it.
 fn Advice.revised(self, policy: Policy, chosen: Layout) -> Advice {
+  proved require chosen.stretch_length == @stretch.length()
+  claim result.stretch == @stretch and result.open == @open
+
   var layouts = List<Layout>(), recommended: Layout? = none
   if not chosen.bays.is_empty() {
     layouts.push(chosen)

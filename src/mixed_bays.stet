@@ -65,6 +65,8 @@ pub fn layouts_favoring(
   stretch_length: Length,
   vehicle: Vehicle,
 ) -> List<Layout> {
+  claim every layout in result { layout.stretch_length == stretch_length }
+
   lengths = useful_lengths(traffic, policy)
   long_enough = lengths.first_where(bay => traffic.fits(vehicle, bay))
   var layouts = List<Layout>()
@@ -83,6 +85,8 @@ pub fn layouts_favoring(
 // Makes as many bays as there's room for at least this long. It starts with the first, which is the
 // longest and so takes the least curb to raise.
 fn raised_to(layout: Layout, length: PositiveLength) -> Layout {
+  claim result.stretch_length == layout.stretch_length
+
   var bays = copy layout.bays, spare = layout.stretch_length - bays.sum()
   for edit bay in bays {
     raised = max(bay, length)

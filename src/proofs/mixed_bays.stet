@@ -18,7 +18,7 @@ spec fn are_useful(traffic: Traffic, policy: Policy, lengths: [PositiveLength]) 
 // The bay holds each vehicle whose share of `count` bays needs more than the ones before it.
 spec fn serves(traffic: Traffic, policy: Policy, count: Int, position: Int, bay: Int) -> Bool {
   every requirement in policy.requirements {
-    if 100 * position < requirement.share * count {
+    if not requirement.is_overall and 100 * position < requirement.share * count {
       room_needed(traffic, requirement.vehicle) <= bay
     }
   }
@@ -40,8 +40,10 @@ proof fn serving_accommodates(traffic: Traffic, policy: Policy, bays: [PositiveL
   claim accommodates(traffic, policy, bays)
 
   prove every requirement in policy.requirements {
-    100 * bays.count(bay => bay >= room_needed(traffic, requirement.vehicle))
-      >= requirement.share * bays.size
+    if not requirement.is_overall {
+      100 * bays.count(bay => bay >= room_needed(traffic, requirement.vehicle))
+        >= requirement.share * bays.size
+    }
   } by {
     first_bays_count(
       bays,
