@@ -271,6 +271,22 @@ fn Advice.revised(self, policy: Policy, chosen: Layout) -> Advice {
 
 // Returns where each recommended bay goes, measured from the start of the curb.
 pub fn Advice.bays_to_paint(self) -> List<Span> {
+  // They're exactly the recommended bays, end to end from the start of the stretch.
+  claim if @recommended is some(layout) {
+    result.size == layout.bays.size and every at, span in result {
+      span.start == @stretch.start + layout.bays[..at].sum()
+        and span.end - span.start == layout.bays[at]
+    }
+  } else {
+    result.is_empty()
+  }
+
+  // None is painted across a driveway, or over another.
+  claim every span in result { @stretch.start <= span.start and span.end <= @stretch.end }
+  claim every i in 0..result.size {
+    every j in 0..i { result[j].end <= result[i].start }
+  }
+
   layout = @recommended else return []
   var spans = List<Span>(), start = @stretch.start
   for bay in layout.bays {
