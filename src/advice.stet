@@ -239,6 +239,11 @@ fn Street.advise_separately(self) -> List<Advice> {
 
 // Returns advice for the same stretches, with the layouts that are best for the street as a whole.
 fn Street.advise_together(self, separate: [Advice], overall: Requirement) -> List<Advice> {
+  proved require @policy.requirements.has(overall)
+  claim result.size == separate.size and every at, advice in result {
+    advice.stretch == separate[at].stretch and advice.open == separate[at].open
+  }
+
   layouts = separate.map(advice => {
     mixed_bays.layouts_favoring(@traffic, @policy, advice.stretch.length(), overall.vehicle)
   })

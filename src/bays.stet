@@ -26,6 +26,11 @@ pub spec fn accommodates(traffic: Traffic, policy: Policy, bays: [PositiveLength
   }
 }
 
+// This many of the bays are long enough for the vehicle, with room to maneuver.
+pub spec fn holding(traffic: Traffic, vehicle: Vehicle, bays: [PositiveLength]) -> Int {
+  bays.count(bay => bay >= room_needed(traffic, vehicle))
+}
+
 // Bays that are painted end to end from the start of a stretch.
 pub type Layout { pub readonly stretch_length: Length, pub readonly bays: List<PositiveLength> }
   // The bays never run past the stretch, into a driveway or off the curb.
@@ -64,6 +69,8 @@ pub fn Layout.cars(self, traffic: Traffic) -> Size {
 }
 
 pub fn Layout.bays_holding(self, traffic: Traffic, vehicle: Vehicle) -> Size {
+  claim result == holding(traffic, vehicle, @bays)
+
   @bays.count(bay => traffic.fits(vehicle, bay))
 }
 

@@ -1,7 +1,7 @@
 // Finds the best mix of bay lengths for a stretch.
 part proofs/mixed_bays
 
-import ./bays { Layout, Policy, Requirement, accommodates }
+import ./bays { Layout, Policy, Requirement, accommodates, holding }
 import ./curb { Length }
 import ./traffic { PositiveLength, Traffic, Vehicle, is_usable, room_needed }
 
@@ -56,6 +56,37 @@ pub fn best_layout(traffic: Traffic, policy: Policy, stretch_length: Length) -> 
   Layout.of(stretch_length, lengthened(try best, lengths))
 }
 
+// For any acceptable bays that fit, one of the layouts has the same number of bays, and at least as
+// many that hold the vehicle.
+pub spec fn favor_most(
+  traffic: Traffic,
+  policy: Policy,
+  stretch_length: Int,
+  vehicle: Vehicle,
+  layouts: [Layout],
+) -> Bool {
+  every other: List<PositiveLength> {
+    if is_acceptable(traffic, policy, other) and other.sum() <= stretch_length {
+      other.size < layouts.size
+        and holding(traffic, vehicle, other) <= holding(traffic, vehicle, layouts[other.size].bays)
+    }
+  }
+}
+
+// `layouts[n]` has n acceptable bays, for a stretch of this length.
+pub spec fn are_by_count(
+  traffic: Traffic,
+  policy: Policy,
+  stretch_length: Int,
+  layouts: [Layout],
+) -> Bool {
+  every count, layout in layouts {
+    layout.bays.size == count
+      and layout.stretch_length == stretch_length
+      and is_acceptable(traffic, policy, layout.bays)
+  }
+}
+
 // Returns a layout for each number of bays that can meet the requirements, from no bays up, so that
 // `result[n]` has n. In each, as many bays as possible hold the vehicle, and the longest come
 // first.
@@ -65,34 +96,92 @@ pub fn layouts_favoring(
   stretch_length: Length,
   vehicle: Vehicle,
 ) -> List<Layout> {
-  claim every layout in result { layout.stretch_length == stretch_length }
+  proved require suits(traffic, policy) and traffic.vehicles.has(vehicle)
+  claim result.size > 0 and are_by_count(traffic, policy, stretch_length, result)
+  claim favor_most(traffic, policy, stretch_length, vehicle, result)
 
   lengths = useful_lengths(traffic, policy)
-  long_enough = lengths.first_where(bay => traffic.fits(vehicle, bay))
   var layouts = List<Layout>()
   for count in 0..stretch_length + 1 {
+    invariant layouts.size == count and are_by_count(traffic, policy, stretch_length, layouts)
+    invariant every layout in layouts { holds_most(traffic, policy, vehicle, layout) }
+
     shortest = shortest_bays(traffic, policy, lengths, count) else break
-    var layout = Layout.of(stretch_length, shortest) else break
-    if long_enough is some(length) { layout = raised_to(layout, length) }
-    layouts.push(
-      Layout.of(stretch_length, lengthened(layout, lengths)) else panic("they still fit")
-    )
+    layout = Layout.of(stretch_length, shortest) else break
+    layouts.push(favoring(traffic, policy, lengths, vehicle, layout))
   }
 
   layouts
 }
 
+// Spends the spare curb on bays for the vehicle first, and then as for any other layout.
+fn favoring(
+  traffic: Traffic,
+  policy: Policy,
+  lengths: [PositiveLength],
+  vehicle: Vehicle,
+  shortest: Layout,
+) -> Layout {
+  proved require suits(traffic, policy) and traffic.vehicles.has(vehicle)
+  proved require are_useful(traffic, policy, lengths)
+  proved require are_shortest(traffic, policy, lengths, shortest.bays.size, shortest.bays)
+  claim result.stretch_length == shortest.stretch_length and result.bays.size == shortest.bays.size
+  claim is_acceptable(traffic, policy, result.bays)
+  claim holds_most(traffic, policy, vehicle, result)
+
+  long_enough = lengths.first_where(bay => traffic.fits(vehicle, bay))
+  raised = if long_enough is some(length) { raised_to(shortest, length) } else { shortest }
+  bays = lengthened(raised, lengths)
+  proof serving_accommodates(traffic, policy, bays)
+  prove every other: List<PositiveLength> {
+    if is_acceptable(traffic, policy, other)
+        and other.size == bays.size
+        and other.sum() <= shortest.stretch_length {
+      holding(traffic, vehicle, other) <= holding(traffic, vehicle, bays)
+    }
+  } by {
+    if long_enough is some(length) {
+      each_is_no_longer(traffic, policy, lengths, shortest.bays, other)
+      prove every bay in other {
+        if room_needed(traffic, vehicle) <= bay { length <= bay }
+      }
+
+      prove holding(traffic, vehicle, other) <= other.count(bay => bay >= length)
+      prove other.count(bay => bay >= length) <= raised.bays.count(bay => bay >= length)
+      longer_bays_hold_more(raised.bays, bays, length)
+      prove bays.count(bay => bay >= length) <= holding(traffic, vehicle, bays)
+    } else {
+      prove every bay in other { bay < room_needed(traffic, vehicle) }
+    }
+  }
+
+  Layout.of(shortest.stretch_length, bays) else panic("only spare curb was used")
+}
+
 // Makes as many bays as there's room for at least this long. It starts with the first, which is the
 // longest and so takes the least curb to raise.
 fn raised_to(layout: Layout, length: PositiveLength) -> Layout {
-  claim result.stretch_length == layout.stretch_length
+  claim result.stretch_length == layout.stretch_length and result.bays.size == layout.bays.size
+  claim every at, bay in result.bays { bay == layout.bays[at] or bay == length > layout.bays[at] }
+  claim every other: List<PositiveLength> {
+    if could_grow_into(layout, other) {
+      other.count(bay => bay >= length) <= result.bays.count(bay => bay >= length)
+    }
+  }
 
   var bays = copy layout.bays, spare = layout.stretch_length - bays.sum()
-  for edit bay in bays {
-    raised = max(bay, length)
-    if raised - bay > spare { break }
-    spare -= raised - bay
-    bay = raised
+  for at in 0..bays.size {
+    invariant spare >= 0 and bays.sum() + spare == layout.stretch_length
+    invariant are_raised(layout, length, at, bays)
+
+    extra = max(length - bays[at], 0)
+    if extra > spare {
+      proof no_more_can_be_raised(layout, length, at, bays)
+      break
+    }
+
+    bays[at] += extra
+    spare -= extra
   }
 
   Layout.of(layout.stretch_length, bays) else panic("only spare curb was used")
@@ -122,6 +211,8 @@ fn shortest_bays(
 ) -> List<PositiveLength>? {
   proved require are_useful(traffic, policy, lengths)
   claim if result is some(bays) { bays.size == count and is_acceptable(traffic, policy, bays) }
+  claim if result is some(bays) { are_shortest(traffic, policy, lengths, count, bays) }
+  claim if count == 0 { result is not none }
   claim every other: List<PositiveLength> {
     if suits(traffic, policy) and is_acceptable(traffic, policy, other) and other.size >= count {
       result is some(bays) and bays.sum() <= other.sum()

@@ -141,10 +141,7 @@ proof fn none_is_shorter(
       bays.sum() <= other.sum()
     }
   } by {
-    prove every position, bay in bays { bay <= longest_first(other)[position] } by {
-      some_length_serves(traffic, policy, lengths, bays.size, position)
-    }
-
+    each_is_no_longer(traffic, policy, lengths, bays, other)
     shorter_bays_take_less(bays, longest_first(other))
   }
 }
@@ -152,4 +149,78 @@ proof fn none_is_shorter(
 proof fn shorter_bays_take_less(short: [PositiveLength], long: [PositiveLength]) {
   require short.size <= long.size, every at, bay in short { bay <= long[at] }
   claim short.sum() <= long.sum()
+}
+
+// The rest is why no acceptable layout has more bays for a vehicle than `favoring`'s of that size.
+// Its bays are each at least as long as the shortest, and its first ones hold the vehicle too.
+
+spec fn holds_most(traffic: Traffic, policy: Policy, vehicle: Vehicle, layout: Layout) -> Bool {
+  every other: List<PositiveLength> {
+    if is_acceptable(traffic, policy, other)
+        and other.size == layout.bays.size
+        and other.sum() <= layout.stretch_length {
+      holding(traffic, vehicle, other) <= holding(traffic, vehicle, layout.bays)
+    }
+  }
+}
+
+// The other bays fit, and once they're in order, none is shorter than the layout's in its position.
+spec fn could_grow_into(layout: Layout, other: [PositiveLength]) -> Bool {
+  other.size == layout.bays.size
+    and other.sum() <= layout.stretch_length
+    and every at, bay in layout.bays { bay <= longest_first(other)[at] }
+}
+
+// These are the layout's bays, with the first `done` of them made at least this long.
+spec fn are_raised(layout: Layout, length: Int, done: Int, bays: [PositiveLength]) -> Bool {
+  bays.size == layout.bays.size and every at, bay in bays {
+    bay == if at < done { max(layout.bays[at], length) } else { layout.bays[at] }
+  }
+}
+
+proof fn each_is_no_longer(
+  traffic: Traffic,
+  policy: Policy,
+  lengths: [PositiveLength],
+  bays: [PositiveLength],
+  other: List<PositiveLength>,
+) {
+  require suits(traffic, policy), are_useful(traffic, policy, lengths)
+  require are_shortest(traffic, policy, lengths, bays.size, bays)
+  require is_acceptable(traffic, policy, other), other.size >= bays.size
+  claim every position, bay in bays { bay <= longest_first(other)[position] } by {
+    some_length_serves(traffic, policy, lengths, bays.size, position)
+  }
+}
+
+proof fn longer_bays_hold_more(short: [PositiveLength], long: [PositiveLength], needed: Int) {
+  require short.size == long.size, every at, bay in short { bay <= long[at] }
+  claim short.count(bay => bay >= needed) <= long.count(bay => bay >= needed)
+}
+
+proof fn last_bays_dont_count(bays: [PositiveLength], needed: Int, first: Int) {
+  require 0 <= first <= bays.size, every at in first..bays.size { bays[at] < needed }
+  claim bays.count(bay => bay >= needed) <= first
+}
+
+proof fn no_more_can_be_raised(
+  layout: Layout,
+  length: PositiveLength,
+  done: Int,
+  bays: [PositiveLength],
+) {
+  require 0 <= done < bays.size, are_raised(layout, length, done, bays)
+  require bays.sum() - bays[done] + length > layout.stretch_length
+  claim every other: List<PositiveLength> {
+    if could_grow_into(layout, other) {
+      other.count(bay => bay >= length) <= bays.count(bay => bay >= length)
+    }
+  } by {
+    first_bays_count(bays, length, done)
+    if longest_first(other)[done] >= length {
+      shorter_bays_take_less(bays.with_item_at(done, length), longest_first(other))
+    } else {
+      last_bays_dont_count(longest_first(other), length, done)
+    }
+  }
 }
