@@ -19,6 +19,10 @@ pub spec fn are_equal(a: Ratio, b: Ratio) -> Bool {
     and a.numerator * b.denominator == b.numerator * a.denominator
 }
 
+pub spec fn is_more(a: Ratio, b: Ratio) -> Bool {
+  a.numerator * b.denominator > b.numerator * a.denominator
+}
+
 pub spec fn plus(a: Ratio, b: Ratio) -> Ratio {
   Ratio {
     numerator: a.numerator * b.denominator + b.numerator * a.denominator,

@@ -1,7 +1,28 @@
-// Equal fractions have equal sums.
+// Equal fractions have equal sums, and compare alike.
 part of fraction
 
 pub proof fn one_more_is_added(ratios: [Ratio], sum: Ratio, next: Ratio, same: Ratio) {
   require are_equal(sum, added_up(ratios)), are_equal(same, next)
   claim are_equal(plus(sum, same), added_up(ratios + [next]))
+}
+
+pub proof fn numerators_decide(a: Ratio, b: Ratio, scaled_a: Int, scaled_b: Int, denominator: Int) {
+  require are_equal(Ratio { numerator: scaled_a, denominator }, a)
+  require are_equal(Ratio { numerator: scaled_b, denominator }, b)
+  claim is_more(a, b) == (scaled_a > scaled_b) and is_more(b, a) == (scaled_b > scaled_a)
+}
+
+pub proof fn one_more_numerator_is_added(
+  ratios: [Ratio],
+  next: Ratio,
+  scaled_sum: Int,
+  scaled_next: Int,
+  denominator: Int,
+) {
+  require are_equal(Ratio { numerator: scaled_sum, denominator }, added_up(ratios))
+  require are_equal(Ratio { numerator: scaled_next, denominator }, next)
+  claim are_equal(
+    Ratio { numerator: scaled_sum + scaled_next, denominator },
+    added_up(ratios + [next]),
+  )
 }
