@@ -3,11 +3,11 @@ part proofs/advice
 
 import ./bays { Layout, Policy, Requirement, uniform_layout }
 import ./curb { Curb, Length, Span }
-import ./fraction { Fraction, Ratio, added_up, are_equal, plus, ratio }
+import ./fraction { Fraction, Ratio, added_up, are_equal, is_more, plus, ratio }
 import ./mixed_bays
 import ./open_curb
 import ./outcomes { Outcomes, empty, mean }
-import ./overall_share { Options }
+import ./overall_share { Options, Standing, meets_share, ranks_above }
 import ./parking_rules { all_keep_clear, is_full }
 import ./scenes { Measure }
 import ./traffic { PositiveLength, Traffic, is_usable }
@@ -191,6 +191,75 @@ fn Street.longest_stretch(self) -> Length {
 
 spec fn stretches_of(all_advice: [Advice]) -> [Span] { all_advice.map(advice => advice.stretch) }
 
+// In what follows, `choice` has the bays for each stretch, and those with none are left open.
+spec fn as_advised(all_advice: [Advice]) -> [List<PositiveLength>] {
+  all_advice.map(advice => advice.recommended?.bays else [])
+}
+
+spec fn cars_on(
+  street: Street,
+  all_advice: [Advice],
+  choice: [List<PositiveLength>],
+  at: Int,
+) -> Ratio {
+  painted = choice.get(at) else []
+  if painted.is_empty() and all_advice.get(at) is some(advice) { return mean(advice.open, :cars) }
+  Ratio { numerator: cars_in(street, painted), denominator: 1 }
+}
+
+spec fn standing(
+  street: Street,
+  overall: Requirement,
+  all_advice: [Advice],
+  choice: [List<PositiveLength>],
+) -> Standing {
+  Standing {
+    cars: added_up(range_list(0, choice.size).map(at => cars_on(street, all_advice, choice, at))),
+    painted: choice.count(painted => not painted.is_empty()),
+    holding: choice.sum(painted => bays.holding(street.traffic, overall.vehicle, painted)),
+    bay_counts: choice.map(painted => painted.size),
+  }
+}
+
+// Each stretch has usable bays of the chosen lengths, which fit it and meet its ordinary shares.
+spec fn suits_each_stretch(
+  street: Street,
+  all_advice: [Advice],
+  choice: [List<PositiveLength>],
+) -> Bool {
+  choice.size == all_advice.size and every at, painted in choice {
+    painted.sum() <= all_advice[at].open.length
+      and mixed_bays.is_acceptable(street.traffic, street.policy, painted)
+  }
+}
+
+spec fn meets_every_share(
+  street: Street,
+  overall: Requirement,
+  all_advice: [Advice],
+  choice: [List<PositiveLength>],
+) -> Bool {
+  suits_each_stretch(street, all_advice, choice)
+    and meets_share(standing(street, overall, all_advice, choice), overall.share)
+}
+
+// The advice meets every share, and no other choice that does so parks more, or wins a tie.
+spec fn is_best_plan(street: Street, overall: Requirement, all_advice: [Advice]) -> Bool {
+  advised = standing(street, overall, all_advice, as_advised(all_advice))
+  meets_every_share(street, overall, all_advice, as_advised(all_advice))
+    and every other: List<List<PositiveLength>> {
+      if meets_every_share(street, overall, all_advice, other) {
+        not ranks_above(standing(street, overall, all_advice, other), advised)
+      }
+    }
+}
+
+// No paint is asked for unless the street's totals then show more cars than with none.
+spec fn is_worth_the_paint(street: Street, all_advice: [Advice]) -> Bool {
+  (every advice in all_advice { advice.recommended is none })
+    or is_more(promised_sum(street.traffic, all_advice), open_sum(all_advice, :cars))
+}
+
 // Returns advice for each stretch of each curb, in order.
 pub fn Street.advise(self) -> List<Advice> {
   claim stretches_of(result) == @curbs.flat_map(curb => curb.stretches())
@@ -203,8 +272,15 @@ pub fn Street.advise(self) -> List<Advice> {
     }
   }
 
+  claim every overall in @policy.requirements {
+    if overall.is_overall {
+      is_best_plan(self, overall, result) and is_worth_the_paint(self, result)
+    }
+  }
+
   separate = @advise_separately()
   overall = @policy.overall_share() else return separate
+  proof just_one_is_overall(@policy.requirements, overall)
   @advise_together(separate, overall)
 }
 
@@ -244,6 +320,8 @@ fn Street.advise_together(self, separate: [Advice], overall: Requirement) -> Lis
     advice.stretch == separate[at].stretch and advice.open == separate[at].open
   }
 
+  claim is_best_plan(self, overall, result) and is_worth_the_paint(self, result)
+
   layouts = separate.map(advice => {
     mixed_bays.layouts_favoring(@traffic, @policy, advice.stretch.length(), overall.vehicle)
   })
@@ -256,13 +334,22 @@ fn Street.advise_together(self, separate: [Advice], overall: Requirement) -> Lis
   })
 
   bay_counts = overall_share.best_bay_counts(options, overall.share)
-  List.filled_by(separate.size, at => separate[at].revised(@policy, layouts[at][bay_counts[at]]))
+  together = List.filled_by(separate.size, at => {
+    separate[at].revised(@policy, layouts[at][bay_counts[at]])
+  })
+
+  prove are_options_for(self, overall, together, layouts, options)
+  prove every at, painted in as_advised(together) { painted == layouts[at][bay_counts[at]].bays }
+  proof best_counts_are_the_best_plan(self, overall, together, layouts, options, bay_counts)
+  proof best_plan_is_worth_the_paint(self, overall, together)
+  together
 }
 
 // Recommends this layout, or open curb if it has no bays, and shows each chosen length after it.
 fn Advice.revised(self, policy: Policy, chosen: Layout) -> Advice {
   proved require chosen.stretch_length == @stretch.length()
   claim result.stretch == @stretch and result.open == @open
+  claim result.recommended == if chosen.bays.is_empty() { none } else { chosen }
 
   var layouts = List<Layout>(), recommended: Layout? = none
   if not chosen.bays.is_empty() {

@@ -35,7 +35,7 @@ pub spec fn ranks_above(a: Standing, b: Standing) -> Bool {
   a.bay_counts > b.bay_counts
 }
 
-pub spec fn has_share(standing: Standing, share: Int) -> Bool {
+pub spec fn meets_share(standing: Standing, share: Int) -> Bool {
   100 * standing.holding >= share * standing.bay_counts.sum()
 }
 
@@ -64,21 +64,26 @@ pub spec fn standing(stretches: [Options], counts: [Size]) -> Standing {
   }
 }
 
+pub spec fn are_best(stretches: [Options], share: Int, counts: [Size]) -> Bool {
+  are_possible(stretches, counts)
+    and meets_share(standing(stretches, counts), share)
+    and every other: List<Size> {
+      if are_possible(stretches, other) and meets_share(standing(stretches, other), share) {
+        not ranks_above(standing(stretches, other), standing(stretches, counts))
+      }
+    }
+}
+
 // Returns the number of bays for each stretch.
 pub fn best_bay_counts(stretches: [Options], share: Percent) -> List<Size> {
-  claim are_possible(stretches, result) and has_share(standing(stretches, result), share)
-  claim every other: List<Size> {
-    if are_possible(stretches, other) and has_share(standing(stretches, other), share) {
-      not ranks_above(standing(stretches, other), standing(stretches, result))
-    }
-  }
+  claim are_best(stretches, share, result)
 
   denominator = common_denominator(stretches)
   menus = stretches.map(options => choices_for(options, share, denominator))
   best = best_of(menus)
   proof tally_agrees(stretches, share, denominator.value(), menus, best.bay_counts, menus.size)
   prove every other: List<Size> {
-    if are_possible(stretches, other) and has_share(standing(stretches, other), share) {
+    if are_possible(stretches, other) and meets_share(standing(stretches, other), share) {
       not ranks_above(standing(stretches, other), standing(stretches, best.bay_counts))
     }
   } by {
