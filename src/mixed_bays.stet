@@ -146,10 +146,8 @@ fn favoring(
         if room_needed(traffic, vehicle) <= bay { length <= bay }
       }
 
-      prove holding(traffic, vehicle, other) <= other.count(bay => bay >= length)
       prove other.count(bay => bay >= length) <= raised.bays.count(bay => bay >= length)
       longer_bays_hold_more(raised.bays, bays, length)
-      prove bays.count(bay => bay >= length) <= holding(traffic, vehicle, bays)
     } else {
       prove every bay in other { bay < room_needed(traffic, vehicle) }
     }
@@ -171,8 +169,9 @@ fn raised_to(layout: Layout, length: PositiveLength) -> Layout {
 
   var bays = copy layout.bays, spare = layout.stretch_length - bays.sum()
   for at in 0..bays.size {
-    invariant spare >= 0 and bays.sum() + spare == layout.stretch_length
+    // The bays before `at` are long enough, and the rest are as they were.
     invariant are_raised(layout, length, at, bays)
+    invariant spare >= 0 and bays.sum() + spare == layout.stretch_length
 
     extra = max(length - bays[at], 0)
     if extra > spare {

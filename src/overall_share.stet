@@ -197,24 +197,15 @@ fn worth_keeping(take choices: List<Choice>) -> List<Choice> {
     invariant every each in kept { sorted[..at].has(each) }
     invariant every each in sorted[..at] { is_covered(kept, tally_of(each)) }
     invariant get_better(kept)
-    invariant every each in kept {
-      every later in at..sorted.size { each.surplus >= sorted[later].surplus }
-    }
 
     spec before = kept
     if kept.last() is some(best) {
-      prove best.surplus >= choice.surplus
-      if not choice.is_better_than(best) {
-        prove covers(tally_of(best), tally_of(choice))
-        continue
-      }
-
+      if not choice.is_better_than(best) { continue }
       if choice.surplus == best.surplus { _ = kept.pop() }
     }
 
     kept.push(choice)
     prove covers(tally_of(kept[kept.size - 1]), tally_of(sorted[at]))
-    prove every i, each in before { i < kept.size and covers(tally_of(kept[i]), tally_of(each)) }
     proof covering_carries_over(sorted[..at], before, kept)
   }
 

@@ -114,17 +114,6 @@ proof fn counts_stand_for_bays(
     counts[at] < layouts[at].size
       and bays.holding(street.traffic, overall.vehicle, painted)
         <= overall_share.holding_on(options, counts, at)
-  } by {
-    prove mixed_bays.favor_most(
-      street.traffic,
-      street.policy,
-      all_advice[at].open.length,
-      overall.vehicle,
-      layouts[at],
-    )
-    prove painted.size < layouts[at].size
-    prove bays.holding(street.traffic, overall.vehicle, painted)
-      <= bays.holding(street.traffic, overall.vehicle, layouts[at][painted.size].bays)
   }
 
   prove every at in 0..choice.size {
@@ -132,12 +121,6 @@ proof fn counts_stand_for_bays(
   } by {
     prove cars_in(street, choice[at]) == choice[at].size
   }
-
-  map_same(
-    range_list(0, choice.size),
-    at => cars_on(street, all_advice, choice, at),
-    at => overall_share.cars_on(options, counts, at),
-  )
 }
 
 proof fn best_counts_are_the_best_plan(
@@ -160,21 +143,11 @@ proof fn best_counts_are_the_best_plan(
       and mixed_bays.is_acceptable(street.traffic, street.policy, painted)
       and bays.holding(street.traffic, overall.vehicle, painted)
         == overall_share.holding_on(options, counts, at)
-  } by {
-    prove mixed_bays.are_by_count(
-      street.traffic,
-      street.policy,
-      all_advice[at].open.length,
-      layouts[at],
-    )
-    prove counts[at] < layouts[at].size
   }
 
-  prove counts == advised.map(painted => painted.size)
   counts_stand_for_bays(street, overall, all_advice, layouts, options, advised, counts)
   prove standing(street, overall, all_advice, advised).holding
     == overall_share.standing(options, counts).holding
-  prove standing(street, overall, all_advice, advised) == overall_share.standing(options, counts)
   prove every other: List<List<PositiveLength>> {
     if meets_every_share(street, overall, all_advice, other) {
       not ranks_above(
@@ -185,11 +158,6 @@ proof fn best_counts_are_the_best_plan(
   } by {
     other_counts = other.map(painted => painted.size)
     counts_stand_for_bays(street, overall, all_advice, layouts, options, other, other_counts)
-    prove meets_share(overall_share.standing(options, other_counts), overall.share)
-    prove not ranks_above(
-      overall_share.standing(options, other_counts),
-      overall_share.standing(options, counts),
-    )
   }
 }
 

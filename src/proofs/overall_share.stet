@@ -105,16 +105,7 @@ proof fn covering_carries_over(seen: [Choice], before: [Choice], after: [Choice]
   require every choice in seen { is_covered(before, tally_of(choice)) }
   require before.size <= after.size
   require every at, choice in before { covers(tally_of(after[at]), tally_of(choice)) }
-  claim every choice in seen { is_covered(after, tally_of(choice)) } by {
-    if before.find_where(each => covers(tally_of(each), tally_of(choice))) is some(at) {
-      covering_is_transitive(tally_of(after[at]), tally_of(before[at]), tally_of(choice))
-    }
-  }
-}
-
-proof fn joining_keeps_covering(a: Tally, b: Tally, next_a: Tally, next_b: Tally) {
-  require covers(a, b), covers(next_a, next_b), a.bay_counts.size == b.bay_counts.size
-  claim covers(joined(a, next_a), joined(b, next_b))
+  claim every choice in seen { is_covered(after, tally_of(choice)) }
 }
 
 proof fn pairs_are_taken(
@@ -137,9 +128,6 @@ proof fn pairs_are_taken(
       }
     } by {
       later_counts_dont_matter(menus, first.bay_counts, pair.bay_counts, done)
-      prove second.bay_counts.size == 1 and pair.bay_counts[done] == second.bay_counts[0]
-      prove pair.bay_counts[done] < menus[done].size
-      prove tally_of(second) == tally_of(menus[done][pair.bay_counts[done]])
     }
   }
 }
@@ -161,12 +149,9 @@ proof fn pairs_lose_nothing(
     earlier = tally(menus, other, done)
     last = tally_of(menus[done][other[done]])
     counts_are_tallied(menus, other, done)
-    prove is_covered(kept, earlier) and is_covered(next, last)
     if kept.first_where(each => covers(tally_of(each), earlier)) is some(first)
         and next.first_where(each => covers(tally_of(each), last)) is some(second) {
       pair = joined(tally_of(first), tally_of(second))
-      joining_keeps_covering(tally_of(first), earlier, tally_of(second), last)
-      prove is_covered(longer, pair)
       if longer.first_where(each => covers(tally_of(each), pair)) is some(cover) {
         covering_is_transitive(tally_of(cover), pair, joined(earlier, last))
       }
