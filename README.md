@@ -70,8 +70,8 @@ Each stretch gets a section like this one, and totals for the whole street come 
 
 The figures are for a street that has filled up until nothing fits. "Occupied" includes maneuvering
 space, and "Wasted" includes the slack inside bays. The layouts are the mix with the most bays that
-meets the required shares, if there is one, and each bay length by itself. NOTES.md lists what the
-model assumes.
+meets the required shares, if there is one, and each bay length by itself. An overall share changes
+that, as the next section says. NOTES.md lists what the model assumes.
 
 ## A share of the whole street
 
@@ -130,10 +130,14 @@ stretches of up to 100 m take under a second, and for 300 of them 45 s. Short ve
 too: one that takes 1.5 m makes 300 m about 25 times as slow. A run that's still working after 3 s
 says so on standard error.
 
+With an overall share, 100 stretches of up to 60 m have taken 2 s at most, and 500 of them take
+about 10 s. `--plan` works out the same figures as the report, so it's no quicker.
+
 ## What's proved, and what's only tested
 
 The proofs start from the street once it has been read, and end at the exact figures and advice that
-the report is written from. They cover every street, but say nothing of a run that doesn't finish.
+the report and the plan are written from. They cover every street, but say nothing of a run that
+doesn't finish.
 
 Proved:
 
@@ -149,12 +153,17 @@ Proved:
   out a case's gaps and vehicles in turn, and doesn't follow where each driver stopped.
 - A layout's bays never add up to more than their stretch. In every case, each bay that some vehicle
   fits has just one, with its maneuvering space inside the bay, and the other bays have none.
-- A layout is recommended only if its bays have the chosen lengths and can all be used, each
-  required share of them holds that vehicle with its maneuvering space, and it parks more cars than
-  the average that's worked out for open curb.
-- No bays of the chosen lengths that fit the stretch and meet the shares park more than the
-  recommended layout, whether the report shows them or not. Open curb is recommended only if no such
-  bays park more than its average. The mixed layout has the most usable bays of them all.
+- A layout is recommended only if its bays have the chosen lengths and can all be used, and each
+  ordinary share of them holds that vehicle with its maneuvering space.
+- With no overall share, a recommended layout parks more cars than the average that's worked out for
+  open curb. No bays of the chosen lengths that fit the stretch and meet the shares park more than
+  it does, whether the report shows them or not. Open curb is recommended only if no such bays park
+  more than its average. The mixed layout has the most usable bays of them all.
+- With an overall share, the street's recommended bays meet it. No other choice of open curb or
+  usable bays of the chosen lengths that meets every share parks more on the street, or wins a tie
+  by the order that's given above. If anything is painted, the street parks more than on open curb.
+- The positions that are worked out for the plan are exactly the recommended bays, end to end from
+  the start of their stretch. Each lies inside its stretch, and none overlaps another.
 - A layout's average number of cars is the number that the recommendation went by. The street's
   average cars are the sum of the stretches', both on open curb and as recommended, and so are its
   occupied and wasted lengths on open curb.
@@ -168,14 +177,20 @@ Only tested:
   and a bay's occupied length with the weighted average for generated mixes.
 - That the street's occupied and wasted lengths as recommended are each the sum of the stretches'.
 - That the report has a row for each bay length by itself, which of two equally good layouts is
-  recommended, how leftover curb lengthens bays, and that each stretch has its own curb's name.
+  recommended with no overall share, how leftover curb lengthens bays, and that each stretch has its
+  own curb's name.
+- Which lengths a stretch's bays get with an overall share, once their numbers are chosen. The
+  advice is compared with a model that tries every choice, on up to four stretches of up to 24 m.
+- Printing the plan, with its bays' order and numbers, what each holds, and the counts for each
+  share. Generated plans are read back and compared with the report.
 - Reading the street, and rounding and printing the report. Generated streets are written out and
   read back. So are reports with up to three required shares, and their chances, each layout's row,
   the recommendation and the totals are checked.
 - Which `#` is part of a name, with generated names and comments.
 - That the refusal of a long stretch names the first one and its line, and comes before any figures
   and after any other mistake.
-- That a run doesn't panic, and that a slow one warns.
+- That a run doesn't panic, that a slow one warns, and that 100 stretches with an overall share take
+  under 10 s.
 
-Checked as it runs: dividing by a common factor leaves no remainder, and a share is only required
-for a vehicle in the mix.
+Checked as it runs: dividing by a common factor leaves no remainder, a share is only required for a
+vehicle in the mix, and no more than one is overall.
