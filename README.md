@@ -130,7 +130,7 @@ stretches of up to 100 m take under a second, and for 300 of them 45 s. Short ve
 too: one that takes 1.5 m makes 300 m about 25 times as slow. A run that's still working after 3 s
 says so on standard error.
 
-With an overall share, 100 stretches of up to 60 m have taken 2 s at most, and 500 of them take
+With an overall share, 100 stretches of up to 60 m have taken about 2 s at worst, and 500 of them
 about 10 s. `--plan` works out the same figures as the report, so it's no quicker.
 
 ## What's proved, and what's only tested
