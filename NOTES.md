@@ -2,7 +2,12 @@
 
 ## Open questions about the spec
 
-None.
+1. What should `min-gain` do when an overall share relies on a stretch that gains too little? The
+   ticket says to leave such a stretch open, and to keep the other stretches' advice. That can leave
+   too few bays for the share (rule 5), or a street whose remaining bays park no more than open curb
+   (rule 6). The ticket names neither rule, so for now they win, and enough of those stretches stay
+   painted. The other way would be to plan the street afresh without them, which changes the advice
+   for other stretches.
 
 ## Rules that must always hold
 
@@ -15,7 +20,7 @@ None.
 6. Bays are recommended only if they park more cars than open curb does on average. That holds for
    each stretch, or with an overall share, for the street as a whole.
 7. No other choice of bays of the chosen lengths that meets every share parks more cars on the
-   street than what's recommended.
+   street than what's recommended, unless `min-gain` has left a stretch open.
 8. The street's averages are the sums of its stretches'.
 9. A `#` followed by a digit is never dropped from a curb's name, unless it's in a comment that
    another `#` began.
@@ -23,6 +28,9 @@ None.
     and before any figures are worked out.
 11. The plan's bays are exactly those recommended. Each lies inside its stretch, and none overlaps
     another.
+12. A stretch is said to gain less than `min-gain` only if its exact gain is less. Every such
+    stretch is left open, unless that would break rule 5 or 6. `min-gain` changes no other advice.
+13. The report, its totals and the plan all give the same advice.
 
 ## Other rules
 
@@ -35,6 +43,12 @@ None.
   differ. An open stretch has no bays. That goes for an overall share of 0% too.
 - With an overall share, a stretch's bays are as short as its numbers of bays and its ordinary
   shares allow, before leftover curb lengthens them.
+- If the stretches that gain less than `min-gain` can't all be left open, they're left open one at a
+  time, until no other can be without breaking rule 5 or 6. Of those that can, the next is the one
+  whose bays add least to the overall share (those that hold its vehicle, less the share of them
+  all), then the one that gains least, and then the last. Any that stay painted are reported as "for
+  the overall share".
+- `min-gain` has no upper limit.
 - Each vehicle has its own maneuvering space, which lies inside the stretch and counts as occupied.
   A bay has to hold it too, so the comparison is like for like.
 - The end of a stretch is a neighbor. A driver who pulls up stops at one end of the gap, whether a
@@ -48,7 +62,7 @@ None.
   share.
 - A bay that holds a longer vehicle counts toward a shorter vehicle's required share as well.
 - Open curb wins a tie with bays, since it needs no paint. The comparison is exact, so bays can win
-  by a margin that's too small to show in the rounded report.
+  by a margin that's too small to show in the rounded report, unless there's a `min-gain`.
 - With no overall share, the mixed layout wins a tie with bays of one length.
 - Curb that's left over from the mixed layout lengthens its shortest bays, where that lets another
   kind of vehicle use them.
