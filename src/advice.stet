@@ -1,5 +1,5 @@
 // Compares open curb with painted bays, and recommends one for each stretch.
-part proofs/advice
+part min_gain, proofs/advice
 
 import ./bays { Layout, Policy, Requirement, uniform_layout }
 import ./curb { Curb, Length, Span }
@@ -21,8 +21,9 @@ pub type Advice {
   pub readonly curb_name: Text,
   pub readonly stretch: Span,
   pub readonly open: Outcomes,
-  pub readonly layouts: List<Layout>,  // These are the ones that were compared with open curb.
-  pub readonly recommended: Layout?,   // This is none for open curb.
+  pub readonly layouts: List<Layout>,     // These are the ones that were compared with open curb.
+  pub readonly recommended: Layout?,      // This is none for open curb.
+  pub readonly declined: Layout? = none,  // This was best, but it gains less than `min-gain`.
 }
   // Every option accounts for just this stretch, and for all of it.
   claim @open.length == @stretch.end - @stretch.start
@@ -261,7 +262,10 @@ spec fn is_worth_the_paint(street: Street, all_advice: [Advice]) -> Bool {
 }
 
 // Returns advice for each stretch of each curb, in order.
-pub fn Street.advise(self) -> List<Advice> {
+pub fn Street.advise(self) -> List<Advice> { @without_small_gains(@advise_for_most_cars()) }
+
+// Returns the advice that parks the most cars, by however little.
+fn Street.advise_for_most_cars(self) -> List<Advice> {
   claim stretches_of(result) == @curbs.flat_map(curb => curb.stretches())
   claim every advice in result { fills_open_curb(self, advice) }
   claim if every requirement in @policy.requirements { not requirement.is_overall } {

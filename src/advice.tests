@@ -98,6 +98,25 @@ test "with an overall share, the recommended layout comes first, and then each l
   ]
 }
 
+fn with_min_gain(street: Street, hundredths: Size) -> Street {
+  Street { ..street, policy: Policy { ..street.policy, min_gain: Fraction(hundredths, 100) } }
+}
+
+test "a stretch that gains less than min-gain is left open, and the others keep their advice" {
+  // Bays gain 0.05 cars on the first stretch, 0.74 on the second, and nothing on the third.
+  street = with_min_gain(street_of([54, 58, 18], policy([11, 14], 20)), 25)
+  expect bays_advised(street) == [[], [14, 11, 11, 11, 11], []]
+  expect street.advise().map(advice => advice.declined?.bays) == [[14, 14, 14, 11], none, none]
+}
+
+test "a gain that's exactly min-gain is enough" {
+  // Two bays park 1/4 of a car more than open curb.
+  traffic = Traffic { vehicles: [family], maneuvering_space: 1, pull_up: 0 }
+  street = Street { ..street_of([25], Policy { bay_lengths: [10], requirements: [] }), traffic }
+  expect bays_advised(with_min_gain(street, 25)) == [[10, 10]]
+  expect bays_advised(with_min_gain(street, 26)) == [[]]
+}
+
 // The rest of this file is a slow model of an overall share, which tries every choice of bays.
 
 // Returns every choice of these bays that fits, in whatever numbers, with the last length first.

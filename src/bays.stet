@@ -1,6 +1,6 @@
 // Painted bays: laying them out along a stretch, and how they fill up.
 import ./curb { Length }
-import ./fraction { Ratio, are_equal }
+import ./fraction { Fraction, Ratio, are_equal }
 import ./outcomes { Outcomes, Possibility, empty, mean, one_of, parked }
 import ./parking_rules { is_footprint }
 import ./scenes { Scene }
@@ -11,7 +11,11 @@ import ./traffic { Percent, PositiveLength, Traffic, Vehicle, is_usable, room_ne
 pub data Requirement { vehicle: Vehicle, share: Percent, is_overall: Bool = false }
 
 // What the authority is willing to paint.
-pub data Policy { bay_lengths: List<PositiveLength>, requirements: List<Requirement> }
+pub data Policy {
+  bay_lengths: List<PositiveLength>,
+  requirements: List<Requirement>,
+  min_gain: Fraction? = none,  // A stretch's bays have to park this many more cars than open curb.
+}
 
 pub fn Policy.overall_share(self) -> Requirement? {
   @requirements.first_where(requirement => requirement.is_overall)

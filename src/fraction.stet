@@ -58,6 +58,13 @@ pub fn Fraction.new(numerator: Size, denominator: Size = 1) -> Fraction {
   Fraction { numerator: whole(numerator), denominator: whole(denominator) }
 }
 
+pub fn Fraction.add(self, other: Fraction) -> Fraction {
+  Fraction {
+    numerator: @numerator.mul(other.denominator).add(other.numerator.mul(@denominator)),
+    denominator: @denominator.mul(other.denominator),
+  }
+}
+
 pub fn Fraction.times(self, other: Fraction) -> Fraction {
   Fraction {
     numerator: @numerator.mul(other.numerator),

@@ -3,6 +3,7 @@ test "exact text is in lowest terms" {
   expect Fraction(12, 6).exact_text() == "2"
   expect Fraction(0, 6).exact_text() == "0"
   expect Fraction(2, 3).times(Fraction(3, 8)).exact_text() == "1/4"
+  expect Fraction(2, 3).add(Fraction(5, 6)).exact_text() == "3/2"
 }
 
 test "rounded text has two places, and a tie goes to the even digit" {

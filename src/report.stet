@@ -50,7 +50,7 @@ fn stretch_section(street: Street, advice: Advice, precision: Precision) -> Text
     heading("{place_name(advice)} ({meters(advice.stretch.length())} usable)"),
     distribution_table(advice.open, precision),
     comparison_table(street, advice, precision),
-    "Recommended: {recommendation(street, advice)}\n",
+    "Recommended: {recommendation(street, advice, precision)}\n",
   ]
   parts.join("\n")
 }
@@ -64,10 +64,12 @@ pub fn span_name(span: Span) -> Text { "{meters(span.start)} to {meters(span.end
 
 fn heading(title: Str) -> Text { "== {title} ==\n" }
 
-fn recommendation(street: Street, advice: Advice) -> Text {
+fn recommendation(street: Street, advice: Advice, precision: Precision) -> Text {
   if advice.recommended is some(layout) {
     gains = Fraction(layout.cars(street.traffic)).is_above(advice.open.mean_cars())
     "paint {layout_name(layout)}{if gains { "" } else { ", for the overall share" }}"
+  } else if advice.declined is some(layout) and street.policy.min_gain is some(min_gain) {
+    "open curb, as {layout_name(layout)} gains less than {precision.write(min_gain)} cars"
   } else if street.policy.overall_share() is none {
     "open curb, as no layout both meets the required shares and parks more"
   } else {

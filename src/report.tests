@@ -116,6 +116,22 @@ test "a stretch that's painted at a loss says why" {
     == ["paint 3 x 5.5 m + 1 x 5 m", "paint 2 x 7 m, for the overall share"]
 }
 
+fn verdicts_in(report: Str) -> List<Str> {
+  report.lines().filter_map(line => line.strip_prefix("Recommended: "))
+}
+
+test "a stretch that gains too little says so, and keeps its tables" {
+  plain = street_of([54, 18].map(length => Curb { name: "Elm", length }))
+  street = Street { ..plain, policy: Policy { ..plain.policy, min_gain: Fraction(50, 100) } }
+  (precision, shown) = each((Precision.rounded, "0.50"), (Precision.exact, "1/2"))
+  report = write(street, street.advise(), precision)
+  expect verdicts_in(report) == [
+    "open curb, as 3 x 7 m + 1 x 5.5 m gains less than {shown} cars",
+    "open curb, as no layout both meets the required shares and parks more",
+  ]
+  expect average_tables(report)[..2] == average_tables(write(plain, plain.advise(), precision))[..2]
+}
+
 fn number_in(cell: Str) -> F64 {
   cell.trim_suffix(" m").to_float() else panic("it's a number")
 }
