@@ -1,9 +1,13 @@
 // Compares open curb with painted bays, and recommends one for each stretch.
 part min_gain, proofs/advice
 
+import big { Integer, Nat }
 import ./bays { Layout, Policy, Requirement, uniform_layout }
 import ./curb { Curb, Length, Span }
-import ./fraction { Fraction, Ratio, added_up, are_equal, is_more, plus, ratio }
+import ./fraction {
+  Fraction, Ratio, added_up, are_equal, common_denominator, divide_exactly, is_more, plus, ratio,
+  whole,
+}
 import ./mixed_bays
 import ./open_curb
 import ./outcomes { Outcomes, empty, mean }

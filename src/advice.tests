@@ -117,6 +117,27 @@ test "a gain that's exactly min-gain is enough" {
   expect bays_advised(with_min_gain(street, 26)) == [[]]
 }
 
+test "a small gain stays painted if the overall share needs it, and the others don't" {
+  // The last two stretches gain 0.12 and 0.08 cars, and either has the van bay that the first
+  // needs.
+  street = street_of([56, 27, 41], vans_overall(10, [11, 14]))
+  five: List<PositiveLength> = [11, 11, 11, 11, 11]
+  expect bays_advised(street) == [five, [14, 11], [14, 14, 11]]
+  expect bays_advised(with_min_gain(street, 25)) == [five, [], [14, 14, 11]]
+  expect bays_advised(with_min_gain(street, 100)) == [[], [], []]
+}
+
+test "of stretches that help the share alike, the first that gains most stays painted" {
+  street = with_min_gain(street_of([56, 27, 26, 26], vans_overall(10, [11, 14])), 25)
+  expect bays_advised(street) == [[11, 11, 11, 11, 11], [], [14, 11], []]
+}
+
+test "a small gain stays painted if the street would park less than open curb without it" {
+  // These gain 0.28, -0.34 and 0.16 cars, and the first needs the second's van bays.
+  street = street_of([24, 46, 26], vans_overall(60, [10, 14]))
+  expect bays_advised(with_min_gain(street, 25)) == [[14, 10], [14, 14, 14], [14, 10]]
+}
+
 // The rest of this file is a slow model of an overall share, which tries every choice of bays.
 
 // Returns every choice of these bays that fits, in whatever numbers, with the last length first.
@@ -232,4 +253,57 @@ test "an overall share gets the advice of a model that tries every choice" (
   street = street_of(rooms.map(room => Length(room)), Policy { bay_lengths, requirements })
   expect bays_advised(street).map(bays => bays.map(bay => Int(bay)))
     == model_advice(street, overall)
+}
+
+// Painting these bays meets the share, and parks more than open curb, unless there are none.
+fn keeps_the_rules(choice: [List<Int>], open_cars: [Fraction], overall: Requirement) -> Bool {
+  bays = choice.flat_map(painted => painted)
+  var replaced = Fraction(0)
+  for at, painted in choice {
+    if not painted.is_empty() { replaced = added(replaced, open_cars[at]) }
+  }
+
+  has_share(bays, overall) and (bays.is_empty() or Fraction(bays.size).is_above(replaced))
+}
+
+type Block = Int where 14 <= it <= 62
+type Blocks = List<Block> where 1 <= it.size <= 6
+type Hundredths = Int where 0 <= it <= 100
+
+test "a small gain is left open, unless that would break a rule, and nothing else changes" (
+  blocks: Blocks,
+  share: Percent,
+  is_overall: Bool,
+  hundredths: Hundredths,
+) {
+  vans = Requirement { vehicle: van, share, is_overall }
+  street = street_of(blocks.map(block => Length(block)), Policy {
+    bay_lengths: [10, 11, 14],
+    requirements: [vans],
+  })
+
+  before = street.advise()
+  after = with_min_gain(street, hundredths).advise()
+  open_cars = before.map(advice => advice.open.mean_cars())
+  var wanted = List<List<Int>>(), advised = List<List<Int>>()
+  for at, advice in before {
+    bays = (advice.recommended?.bays else []).map(bay => Int(bay))
+    is_small =
+      not bays.is_empty() and open_cars[at].is_above(Fraction(100 * bays.size - hundredths, 100))
+    is_declined = after[at].declined is not none
+    expect is_small or not is_declined
+    expect after[at].layouts == advice.layouts
+    expect (after[at].recommended, after[at].declined)
+      == if is_declined { (none, advice.recommended) } else { (advice.recommended, none) }
+    wanted.push(if is_small { [] } else { bays })
+    advised.push(if is_declined { [] } else { bays })
+  }
+
+  expect keeps_the_rules(advised, open_cars, vans)
+  if not is_overall or keeps_the_rules(wanted, open_cars, vans) { expect advised == wanted }
+  for at in 0..advised.size {
+    var one_fewer = copy advised
+    one_fewer[at] = wanted[at]
+    expect one_fewer == advised or not keeps_the_rules(one_fewer, open_cars, vans)
+  }
 }

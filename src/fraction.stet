@@ -52,6 +52,14 @@ pub fn divide_exactly(dividend: Nat, factor: Nat) -> Nat {
 
 pub fn least_common_multiple(a: Nat, b: Nat) -> Nat { a.mul(divide_exactly(b, a.gcd(b))) }
 
+pub fn common_denominator(fractions: [Fraction]) -> Nat {
+  claim result.value() > 0
+
+  var multiple = whole(1)
+  for each in fractions { multiple = least_common_multiple(multiple, each.denominator) }
+  multiple
+}
+
 pub fn Fraction.new(numerator: Size, denominator: Size = 1) -> Fraction {
   require denominator > 0
 

@@ -7,8 +7,7 @@ part proofs/overall_share
 
 import big { Nat }
 import ./fraction {
-  Fraction, Ratio, added_up, are_equal, divide_exactly, is_more, least_common_multiple, ratio,
-  whole,
+  Fraction, Ratio, added_up, are_equal, common_denominator, divide_exactly, is_more, ratio, whole,
 }
 import ./traffic { Percent }
 
@@ -78,7 +77,7 @@ pub spec fn are_best(stretches: [Options], share: Int, counts: [Size]) -> Bool {
 pub fn best_bay_counts(stretches: [Options], share: Percent) -> List<Size> {
   claim are_best(stretches, share, result)
 
-  denominator = common_denominator(stretches)
+  denominator = common_denominator(stretches.map(options => options.open_cars))
   menus = stretches.map(options => choices_for(options, share, denominator))
   best = best_of(menus)
   proof tally_agrees(stretches, share, denominator.value(), menus, best.bay_counts, menus.size)
@@ -126,17 +125,6 @@ fn best_of(menus: [List<Choice>]) -> Choice {
   }
 
   kept.last_where(choice => choice.surplus >= 0) else panic("open curb meets the share")
-}
-
-fn common_denominator(stretches: [Options]) -> Nat {
-  claim result.value() > 0
-
-  var multiple = whole(1)
-  for options in stretches {
-    multiple = least_common_multiple(multiple, options.open_cars.denominator)
-  }
-
-  multiple
 }
 
 fn choices_for(options: Options, share: Percent, denominator: Nat) -> List<Choice> {

@@ -1,5 +1,6 @@
 import ./bays { Policy, Requirement }
 import ./curb { Curb, Span }
+import ./fraction { Fraction }
 import ./samples { family, town, van }
 import ./traffic { Percent, PositiveLength, Vehicle }
 
@@ -64,6 +65,7 @@ type Kind = Int where 0 <= it <= 2
 type Shares = List<(Kind, Percent)> where it.size <= 3
 type BayLength = Int where 9 <= it <= 15
 type BayLengths = List<BayLength> where it.size <= 4
+type Hundredths = Int where 0 <= it <= 100
 type Distance = Int where 1 <= it <= 70
 
 // Each curb starts with a driveway, and then has one stretch.
@@ -75,6 +77,7 @@ test "the printed bays are the report's, end to end and longest first" (
   curbs: Curbs,
   precision: Precision,
   overall_at: Kind?,
+  min_gain: Hundredths?,
 ) {
   requirements = List.filled_by(shares.size, at => {
     (kind, share) = shares[at]
@@ -86,7 +89,11 @@ test "the printed bays are the report's, end to end and longest first" (
       Curb { name: "Elm", length: driveway + usable, driveways: [Span { start: 0, end: driveway }] }
     }),
     traffic: town,
-    policy: Policy { bay_lengths: bay_lengths.map(bay => PositiveLength(bay)), requirements },
+    policy: Policy {
+      bay_lengths: bay_lengths.map(bay => PositiveLength(bay)),
+      requirements,
+      min_gain: min_gain.map(hundredths => Fraction(hundredths, 100)),
+    },
   }
 
   all_advice = street.advise()

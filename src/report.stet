@@ -67,7 +67,8 @@ fn heading(title: Str) -> Text { "== {title} ==\n" }
 fn recommendation(street: Street, advice: Advice, precision: Precision) -> Text {
   if advice.recommended is some(layout) {
     gains = Fraction(layout.cars(street.traffic)).is_above(advice.open.mean_cars())
-    "paint {layout_name(layout)}{if gains { "" } else { ", for the overall share" }}"
+    gains_enough = gains and not advice.gains_too_little(street)
+    "paint {layout_name(layout)}{if gains_enough { "" } else { ", for the overall share" }}"
   } else if advice.declined is some(layout) and street.policy.min_gain is some(min_gain) {
     "open curb, as {layout_name(layout)} gains less than {precision.write(min_gain)} cars"
   } else if street.policy.overall_share() is none {

@@ -132,6 +132,19 @@ test "a stretch that gains too little says so, and keeps its tables" {
   expect average_tables(report)[..2] == average_tables(write(plain, plain.advise(), precision))[..2]
 }
 
+test "a small gain that stays painted says why" {
+  requirements = [Requirement { vehicle: van, share: 10, is_overall: true }]
+  policy = Policy { bay_lengths: [11, 14], requirements, min_gain: Fraction(25, 100) }
+  street = Street { ..street_of([56, 27, 41].map(length => Curb { name: "Elm", length })), policy }
+  report = write(street, street.advise(), :rounded)
+  expect verdicts_in(report) == [
+    "paint 5 x 5.5 m",
+    "open curb, as 1 x 7 m + 1 x 5.5 m gains less than 0.25 cars",
+    "paint 2 x 7 m + 1 x 5.5 m, for the overall share",
+  ]
+  expect report.ends_with("Bays for van (10% overall): 2 of 8\n")
+}
+
 fn number_in(cell: Str) -> F64 {
   cell.trim_suffix(" m").to_float() else panic("it's a number")
 }
