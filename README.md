@@ -26,8 +26,8 @@ It exits with 1 for a mistake in the street, 2 for a wrong option or a file that
     driveway 29m 33.5m       # its start and end, measured along the curb above
 
 **A plain length is in half meters,** so `9` is the same as `4.5m`. Every kind of line is needed
-except `driveway`, and all but `maneuver` and `pull-up` can be repeated. To require nothing, write
-`require van 0%`.
+except `driveway` and `min-gain` (see below), and all but `maneuver`, `pull-up` and `min-gain` can be
+repeated. To require nothing, write `require van 0%`.
 
 **A stretch may be 1000 m long at most.** A curb or a street may be any length, if driveways break
 it up. A street with a longer stretch is refused before any figures are worked out. The message
@@ -101,6 +101,28 @@ bays, so painting only part of the advice may not meet the share.
 A stretch's layouts are the recommended one, if any, and each bay length by itself. The share's
 column never says "too few", and the report ends with the street's count, as in "Bays for van (20%
 overall): 1 of 5".
+
+## Not painting for a tiny gain
+
+Bays can win by a hair: on 27 m of the example's street, by 0.05 of a car. To leave such stretches
+open, add this line anywhere in the street:
+
+    min-gain 0.25
+
+It takes a number of cars from 0 up, with up to two places, such as `1`, `0.5` or `0.25`. A
+stretch's gain is the cars that its bays would park, less its average on open curb. If that's below
+`min-gain`, compared exactly, the stretch is left open. An equal gain is enough. The stretch keeps
+its tables, and the report says:
+
+    Recommended: open curb, as 3 x 7 m + 1 x 5.5 m gains less than 0.25 cars
+
+Other stretches keep their advice, so the street may park less than it could. The totals, the counts
+of bays and the plan all follow the final advice.
+
+**An overall share comes before `min-gain`.** Leaving every small gain open could miss the share, or
+leave bays that together park no more than open curb. Those stretches are then left open one at a
+time, starting with the ones that help the share least, until the street can't spare another. The
+rest stay painted, and the report says "for the overall share". Don't cross those off.
 
 ## The painting plan
 

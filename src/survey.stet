@@ -1,7 +1,10 @@
 // Reads the authority's description of a street. README.md gives the format.
+import big { Nat }
+import system
 import ./advice { Street }
 import ./bays { Policy, Requirement }
 import ./curb { Curb, Length, Span }
+import ./fraction { Fraction, whole }
 import ./outcomes { Weight }
 import ./report
 import ./traffic { Percent, PositiveLength, Traffic, Vehicle }
@@ -22,6 +25,7 @@ table Keyword | word: Str  | operands: Str {
   required    | "require"  | "VEHICLE PERCENT%"
   curb        | "curb"     | "LENGTH NAME"
   driveway    | "driveway" | "START END"
+  min_gain    | "min-gain" | "CARS"
 }
 
 fn Keyword.usage(self) -> Text { "{@word} {@operands}" }
@@ -35,6 +39,7 @@ type Draft {
   pull_up: Percent? = none,
   bay_lengths: List<PositiveLength> = [],
   requirements: List<Requirement> = [],
+  min_gain: Fraction? = none,
   curbs: List<ListedCurb> = [],
 }
 
@@ -143,6 +148,10 @@ fn Draft.add(edit self, line: Int, keyword: Keyword, operands: [Str]) {
     }
     (:curb, [length, _, ..]) => @add_curb(line, length, operands[1..])
     (:driveway, [start, end]) => @add_driveway(read_length(start), read_length(end))
+    (:min_gain, [cars]) => {
+      if @min_gain is not none { fail BadLine { message: "min-gain is given twice" } }
+      @min_gain = read_cars(cars)
+    }
     else => fail BadLine { message: "expected \"{keyword.usage()}\"" }
   }
 }
@@ -236,7 +245,11 @@ fn Draft.finish(self) -> Street {
   Street {
     curbs: @curbs.map(listed => listed.curb),
     traffic: Traffic { vehicles: @vehicles, maneuvering_space, pull_up },
-    policy: Policy { bay_lengths: @bay_lengths.sorted(), requirements: @requirements },
+    policy: Policy {
+      bay_lengths: @bay_lengths.sorted(),
+      requirements: @requirements,
+      min_gain: @min_gain,
+    },
   }
 }
 
@@ -288,4 +301,19 @@ fn parse_percent(word: Str) -> Percent? {
 fn read_percent(word: Str) -> Percent {
   parse_percent(word)
     else fail BadLine { message: "{word} isn't a whole percentage from 0% to 100%" }
+}
+
+// Reads a number of any size with up to two places, as in "1", "0.5" or "0.25".
+fn parse_cars(word: Str) -> Fraction? {
+  (whole_cars, after_point) = word.cut('.')
+  places = after_point else "0"
+  if whole_cars.is_empty() or places.is_empty() or places.size > 2 { return none }
+  hundredths = try Nat.parse_decimal(whole_cars + places.pad_end(2, '0'), system.no_limit)
+  Fraction { numerator: hundredths, denominator: whole(100) }
+}
+
+fn read_cars(word: Str) -> Fraction {
+  parse_cars(word) else fail BadLine {
+    message: "{word} isn't a number of cars with up to two places, such as 1 or 0.25",
+  }
 }

@@ -92,7 +92,7 @@ test "refuses a line that it doesn't understand" {
   expect refusal("curb 40") == `expected "curb LENGTH NAME"`
   expect refusal("driveway 1 2 3") == `expected "driveway START END"`
   expect refusal("kerb 40 Elm")
-    == "kerb isn't one of vehicle, maneuver, pull-up, bays, require, curb, driveway"
+    == "kerb isn't one of vehicle, maneuver, pull-up, bays, require, curb, driveway, min-gain"
 }
 
 test "an overall share stands beside other vehicles' shares, or alone" {
@@ -119,7 +119,51 @@ test "refuses any other word after a share" {
   expect refusal("require small overall") == "overall isn't a whole percentage from 0% to 100%"
 }
 
-test "every kind of line is needed, but for driveways" {
+test "min-gain may stand anywhere, and changes nothing else" {
+  lines = sample.lines()
+  at = each(0..=lines.size)
+  plain = parse(sample)
+  expect parse("{lines[..at].join("\n")}\nmin-gain 0.25#1 in 4\n{lines[at..].join("\n")}")
+    == Street { ..plain, policy: Policy { ..plain.policy, min_gain: Fraction(25, 100) } }
+}
+
+test "min-gain is read exactly, whatever its size" {
+  (word, exact) = each(
+    ("0", "0"),
+    ("2", "2"),
+    ("0.5", "1/2"),
+    ("0.05", "1/20"),
+    ("007.10", "71/10"),
+    ("99999999999999999999.99", "9999999999999999999999/100"),
+  )
+  expect parse("{sample}\nmin-gain {word}").policy.min_gain?.exact_text() == exact
+}
+
+test "refuses any other min-gain, or a second one" {
+  word = each(
+    "0.125",
+    "0.250",
+    ".5",
+    "1.",
+    ".",
+    "-1",
+    "+1",
+    "1.-5",
+    "1.2.",
+    "0,5",
+    "1/4",
+    "1e2",
+    "1_0",
+    "٣",
+  )
+  expect refusal("min-gain {word}")
+    == "{word} isn't a number of cars with up to two places, such as 1 or 0.25"
+  expect refusal(each("min-gain", "min-gain 0.25 cars")) == `expected "min-gain CARS"`
+  expect mistake_in("{sample}\nmin-gain 0\nmin-gain 0")
+    == Mistake { line: 14, message: "min-gain is given twice" }
+}
+
+test "every kind of line is needed, but for driveways and min-gain" {
   lines = ["vehicle car 9 1", "maneuver 0", "pull-up 0%", "bays 9", "require car 0%", "curb 9 Elm"]
   count = each(0..lines.size)
   message = mistake_in(lines[..count].join("\n")).message
