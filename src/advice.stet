@@ -1,12 +1,12 @@
 // Compares open curb with painted bays, and recommends one for each stretch.
-part min_gain, proofs/advice
+part min_gain, proofs/advice, proofs/min_gain
 
 import big { Integer, Nat }
 import ./bays { Layout, Policy, Requirement, uniform_layout }
 import ./curb { Curb, Length, Span }
 import ./fraction {
-  Fraction, Ratio, added_up, are_equal, common_denominator, divide_exactly, is_more, plus, ratio,
-  whole,
+  Fraction, Ratio, added_up, are_equal, common_denominator, divide_exactly, is_more, minus, plus,
+  ratio, whole,
 }
 import ./mixed_bays
 import ./open_curb
@@ -174,7 +174,7 @@ fn advise_stretch(street: Street, curb_name: Str, stretch: Span, open: Outcomes)
   proved require open_curb.always_settles(street.traffic, open, 0)
   claim result.stretch == stretch and is_justified(street, result)
   claim passes_over_nothing(street, result) and cannot_be_beaten(street, result)
-  claim fills_open_curb(street, result)
+  claim fills_open_curb(street, result) and result.declined is none
 
   prove every scene in open.scenes {
     all_keep_clear(street.traffic, scene, open.length)
@@ -266,12 +266,58 @@ spec fn is_worth_the_paint(street: Street, all_advice: [Advice]) -> Bool {
 }
 
 // Returns advice for each stretch of each curb, in order.
-pub fn Street.advise(self) -> List<Advice> { @without_small_gains(@advise_for_most_cars()) }
+pub fn Street.advise(self) -> List<Advice> {
+  claim stretches_of(result) == @curbs.flat_map(curb => curb.stretches())
+  claim every advice in result { fills_open_curb(self, advice) }
+  claim if every requirement in @policy.requirements { not requirement.is_overall } {
+    every advice in result {
+      is_justified(self, advice) and not is_small_gain(self, advice)
+    }
+  }
+
+  claim every overall in @policy.requirements {
+    if overall.is_overall {
+      suits_each_stretch(self, result, as_advised(result))
+        and keeps_street_rules(self, overall, result)
+        and needs_its_small_gains(self, overall, result)
+    }
+  }
+
+  // A stretch is said to gain less than `min-gain` only if it does, and then it's left open.
+  claim every advice in result {
+    if advice.declined is some(layout) {
+      advice.recommended is none and gains_less(self, advice.open, layout)
+    }
+  }
+
+  // Only small gains are given up. They all are, if the street can do without them.
+  claim if @advise_for_most_cars() returns best {
+    drops_only_small_gains(self, best, result) and every overall in @policy.requirements {
+      if overall.is_overall and keeps_street_rules(self, overall, all_dropped(self, best)) {
+        result == all_dropped(self, best)
+      }
+    }
+  }
+
+  claim if @policy.min_gain is none { result == @advise_for_most_cars() }
+
+  most_cars = @advise_for_most_cars()
+  prove every overall in @policy.requirements {
+    if overall.is_overall {
+      @policy.overall_share() == overall and keeps_street_rules(self, overall, most_cars)
+    }
+  } by {
+    if overall.is_overall { just_one_is_overall(@policy.requirements, overall) }
+  }
+
+  @without_small_gains(most_cars)
+}
 
 // Returns the advice that parks the most cars, by however little.
 fn Street.advise_for_most_cars(self) -> List<Advice> {
   claim stretches_of(result) == @curbs.flat_map(curb => curb.stretches())
   claim every advice in result { fills_open_curb(self, advice) }
+  claim every advice in result { advice.declined is none }
   claim if every requirement in @policy.requirements { not requirement.is_overall } {
     every advice in result {
       is_justified(self, advice)
@@ -299,6 +345,7 @@ fn Street.advise_separately(self) -> List<Advice> {
   claim every advice in result { passes_over_nothing(self, advice) }
   claim every advice in result { cannot_be_beaten(self, advice) }
   claim every advice in result { fills_open_curb(self, advice) }
+  claim every advice in result { advice.declined is none }
 
   gaps = open_curb.fill_gaps(@traffic, @longest_stretch())
   var all_advice = List<Advice>()
@@ -325,7 +372,9 @@ fn Street.advise_separately(self) -> List<Advice> {
 fn Street.advise_together(self, separate: [Advice], overall: Requirement) -> List<Advice> {
   proved require @policy.requirements.has(overall)
   claim result.size == separate.size and every at, advice in result {
-    advice.stretch == separate[at].stretch and advice.open == separate[at].open
+    advice.stretch == separate[at].stretch
+      and advice.open == separate[at].open
+      and advice.declined == separate[at].declined
   }
 
   claim is_best_plan(self, overall, result) and is_worth_the_paint(self, result)
@@ -356,7 +405,7 @@ fn Street.advise_together(self, separate: [Advice], overall: Requirement) -> Lis
 // Recommends this layout, or open curb if it has no bays, and shows each chosen length after it.
 fn Advice.revised(self, policy: Policy, chosen: Layout) -> Advice {
   proved require chosen.stretch_length == @stretch.length()
-  claim result.stretch == @stretch and result.open == @open
+  claim result.stretch == @stretch and result.open == @open and result.declined == @declined
   claim result.recommended == if chosen.bays.is_empty() { none } else { chosen }
 
   var layouts = List<Layout>(), recommended: Layout? = none

@@ -30,6 +30,13 @@ pub spec fn plus(a: Ratio, b: Ratio) -> Ratio {
   }
 }
 
+pub spec fn minus(a: Ratio, b: Ratio) -> Ratio {
+  Ratio {
+    numerator: a.numerator * b.denominator - b.numerator * a.denominator,
+    denominator: a.denominator * b.denominator,
+  }
+}
+
 pub spec fn added_up(ratios: [Ratio]) -> Ratio {
   last = ratios.last() else return Ratio { numerator: 0, denominator: 1 }
   plus(added_up(ratios[..ratios.size - 1]), last)
@@ -67,6 +74,8 @@ pub fn Fraction.new(numerator: Size, denominator: Size = 1) -> Fraction {
 }
 
 pub fn Fraction.add(self, other: Fraction) -> Fraction {
+  claim ratio(result) == plus(ratio(self), ratio(other))
+
   Fraction {
     numerator: @numerator.mul(other.denominator).add(other.numerator.mul(@denominator)),
     denominator: @denominator.mul(other.denominator),

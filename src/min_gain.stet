@@ -1,22 +1,85 @@
 // Leaves open the stretches whose bays gain less than the authority's `min-gain`.
 part of advice
 
+spec fn gains_less(street: Street, open: Outcomes, layout: Layout) -> Bool {
+  opaque
+  cars = Ratio { numerator: cars_in(street, layout.bays), denominator: 1 }
+  street.policy.min_gain is some(min_gain)
+    and is_more(ratio(min_gain), minus(cars, mean(open, :cars)))
+}
+
+spec fn is_small_gain(street: Street, advice: Advice) -> Bool {
+  advice.recommended is some(layout) and gains_less(street, advice.open, layout)
+}
+
+// Nothing changes but the recommendation, so the stretch keeps its tables.
+spec fn dropped(advice: Advice) -> Advice {
+  Advice { ..advice, recommended: none, declined: advice.recommended }
+}
+
+spec fn all_dropped(street: Street, best: [Advice]) -> [Advice] {
+  best.map(advice => if is_small_gain(street, advice) { dropped(advice) } else { advice })
+}
+
+spec fn drops_only_small_gains(street: Street, best: [Advice], all_advice: [Advice]) -> Bool {
+  all_advice.size == best.size and every at, advice in all_advice {
+    advice == best[at] or (is_small_gain(street, best[at]) and advice == dropped(best[at]))
+  }
+}
+
+// These two rules are about the whole street, so leaving one stretch open could break them.
+spec fn keeps_street_rules(street: Street, overall: Requirement, all_advice: [Advice]) -> Bool {
+  opaque
+  meets_share(standing(street, overall, all_advice, as_advised(all_advice)), overall.share)
+    and is_worth_the_paint(street, all_advice)
+}
+
+// A small gain is painted only if leaving it open too would break one of those rules.
+spec fn needs_its_small_gains(street: Street, overall: Requirement, all_advice: [Advice]) -> Bool {
+  every at, advice in all_advice {
+    if is_small_gain(street, advice) {
+      not keeps_street_rules(street, overall, all_advice.with_item_at(at, dropped(advice)))
+    }
+  }
+}
+
 fn Street.without_small_gains(self, take best: List<Advice>) -> List<Advice> {
+  claim drops_only_small_gains(self, old best, result)
+  claim if @policy.min_gain is none { result == old best }
+  claim if @policy.overall_share() is some(overall) {
+    (if keeps_street_rules(self, overall, old best) { keeps_street_rules(self, overall, result) })
+      and needs_its_small_gains(self, overall, result)
+      and if keeps_street_rules(self, overall, all_dropped(self, old best)) {
+        result == all_dropped(self, old best)
+      }
+  } else {
+    result == all_dropped(self, old best)
+  }
+
+  prove if @policy.min_gain is none {
+    every advice in best { not is_small_gain(self, advice) }
+  }
+
   if @policy.min_gain is none { return best }
 
   wanted =
     best.map(advice => if advice.gains_too_little(self) { advice.left_open() } else { advice })
   overall = @policy.overall_share() else return wanted
   denominator = common_denominator(best.map(advice => advice.open.mean_cars()))
-  if total_of(wanted.map(advice => advice.stake(@traffic, overall, denominator))).is_enough() {
-    return wanted
-  }
+  total = total_of(wanted.map(advice => advice.stake(@traffic, overall, denominator)))
+  prove wanted == all_dropped(self, best)
+  proof total_decides(self, overall, denominator.value(), wanted)
+  prove tally_of(total) == tally(@traffic, overall, denominator.value(), wanted)
+  prove total.is_enough() == keeps_street_rules(self, overall, wanted)
+  if total.is_enough() { return wanted }
 
   @with_fewer_small_gains(best, overall, denominator)
 }
 
 // The recommended bays gain less than `min-gain` over open curb.
 pub fn Advice.gains_too_little(self, street: Street) -> Bool {
+  claim result == is_small_gain(street, self)
+
   min_gain = street.policy.min_gain else return false
   layout = @recommended else return false
   @open.mean_cars().add(min_gain).is_above(Fraction(layout.cars(street.traffic)))
@@ -32,21 +95,80 @@ fn Street.with_fewer_small_gains(
   overall: Requirement,
   denominator: Nat,
 ) -> List<Advice> {
+  proved require denominator.value() > 0
+  claim drops_only_small_gains(self, old all_advice, result)
+  claim if keeps_street_rules(self, overall, old all_advice) {
+    keeps_street_rules(self, overall, result)
+  }
+
+  claim needs_its_small_gains(self, overall, result)
+
+  spec best = all_advice
+  spec scale = denominator.value()
   stakes = all_advice.map(advice => advice.stake(@traffic, overall, denominator))
+  small = @small_gains_in_order(all_advice, stakes)
+  var total = total_of(stakes)
+  loop {
+    invariant drops_only_small_gains(self, best, all_advice)
+    invariant every advice in all_advice { has_whole_gain(@traffic, advice, scale) }
+    invariant tally_of(total) == tally(@traffic, overall, scale, all_advice)
+    invariant if keeps_street_rules(self, overall, best) {
+      keeps_street_rules(self, overall, all_advice)
+    }
+
+    at = small.first_where(each => {
+      all_advice[each].recommended is not none and total.minus(stakes[each]).is_enough()
+    }) else break
+
+    prove all_advice[at] == best[at]
+    proof total_without_decides(self, overall, scale, all_advice, at)
+    total = total.minus(stakes[at])
+    prove suffices(tally_of(total))
+    spec after = all_advice.with_item_at(at, dropped(all_advice[at]))
+    prove tally_of(total) == tally(@traffic, overall, scale, after)
+    all_advice[at] = all_advice[at].left_open()
+    prove all_advice == after
+  }
+
+  prove every at, advice in all_advice {
+    if is_small_gain(self, advice) {
+      not keeps_street_rules(self, overall, all_advice.with_item_at(at, dropped(advice)))
+    }
+  } by {
+    total_without_decides(self, overall, scale, all_advice, at)
+    if is_small_gain(self, advice) {
+      prove advice == best[at]
+      prove small.has(at)
+      prove not suffices(Tally {
+        painted: total.painted - stakes[at].painted,
+        surplus: total.surplus - stakes[at].surplus,
+        gain: total.gain.value() - stakes[at].gain.value(),
+      })
+    }
+  }
+
+  all_advice
+}
+
+// Returns their positions, from the least stake to the greatest, and of equals the last one first.
+fn Street.small_gains_in_order(self, best: [Advice], stakes: [Stake]) -> List<Size> {
+  claim every at in result { at < best.size and is_small_gain(self, best[at]) }
+  claim every at, advice in best {
+    if is_small_gain(self, advice) { result.has(at) }
+  }
+
   var small = List<Size>()
-  for at, advice in reverse all_advice {
+  for at, advice in reverse best {
+    invariant every each in small { at <= each < best.size and is_small_gain(self, best[each]) }
+    invariant every each in at..best.size {
+      if is_small_gain(self, best[each]) { small.has(each) }
+    }
+
     if advice.gains_too_little(self) { small.push(at) }
   }
 
   small.sort_with((a, b) => stakes[a].is_less_than(stakes[b]))
-  var total = total_of(stakes)
-  while small.find_where(at => total.minus(stakes[at]).is_enough()) is some(place) {
-    at = small.remove(place)
-    total = total.minus(stakes[at])
-    all_advice[at] = all_advice[at].left_open()
-  }
-
-  all_advice
+  small
 }
 
 // What the bays on some stretches add to a street with an overall share.
@@ -57,9 +179,15 @@ type Stake {
 }
 
 fn Advice.stake(self, traffic: Traffic, overall: Requirement, denominator: Nat) -> Stake {
+  proved require denominator.value() > 0
+  claim has_whole_gain(traffic, self, denominator.value())
+  claim result.painted == painted_on(self) and result.surplus == surplus_on(traffic, overall, self)
+  claim result.gain.value() == scaled_gain(traffic, self, denominator.value())
+
   layout = @recommended else return Stake {}
   open = @open.mean_cars()
   open_cars = open.numerator.mul(divide_exactly(denominator, open.denominator))
+  proof gain_is_whole(traffic, self, denominator.value(), open_cars.value())
   Stake {
     painted: 1,
     surplus: 100 * layout.bays_holding(traffic, overall.vehicle) - overall.share * layout.bays.size,
@@ -68,6 +196,10 @@ fn Advice.stake(self, traffic: Traffic, overall: Requirement, denominator: Nat) 
 }
 
 fn total_of(stakes: [Stake]) -> Stake {
+  claim result.painted == stakes.sum(stake => stake.painted)
+  claim result.surplus == stakes.sum(stake => stake.surplus)
+  claim result.gain.value() == stakes.sum(stake => stake.gain.value())
+
   var total = Stake {}
   for stake in stakes {
     total.painted += stake.painted

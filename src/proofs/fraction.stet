@@ -26,3 +26,22 @@ pub proof fn one_more_numerator_is_added(
     added_up(ratios + [next]),
   )
 }
+
+pub proof fn differences_add_up(
+  a: Ratio,
+  b: Ratio,
+  next_a: Ratio,
+  next_b: Ratio,
+  scaled: Int,
+  scaled_next: Int,
+  denominator: Int,
+) {
+  require are_equal(Ratio { numerator: scaled, denominator }, minus(a, b))
+  require are_equal(Ratio { numerator: scaled_next, denominator }, minus(next_a, next_b))
+  claim are_equal(
+    Ratio { numerator: scaled + scaled_next, denominator },
+    minus(plus(a, next_a), plus(b, next_b)),
+  )
+
+  prove minus(plus(a, next_a), plus(b, next_b)) == plus(minus(a, b), minus(next_a, next_b))
+}
