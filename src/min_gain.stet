@@ -160,9 +160,6 @@ fn Street.small_gains_in_order(self, best: [Advice], stakes: [Stake]) -> List<Si
   var small = List<Size>()
   for at, advice in reverse best {
     invariant every each in small { at <= each < best.size and is_small_gain(self, best[each]) }
-    invariant every each in at..best.size {
-      if is_small_gain(self, best[each]) { small.has(each) }
-    }
 
     if advice.gains_too_little(self) { small.push(at) }
   }

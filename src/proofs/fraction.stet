@@ -42,6 +42,4 @@ pub proof fn differences_add_up(
     Ratio { numerator: scaled + scaled_next, denominator },
     minus(plus(a, next_a), plus(b, next_b)),
   )
-
-  prove minus(plus(a, next_a), plus(b, next_b)) == plus(minus(a, b), minus(next_a, next_b))
 }

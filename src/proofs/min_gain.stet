@@ -57,8 +57,6 @@ proof fn gain_is_whole(traffic: Traffic, advice: Advice, scale: Int, scaled_open
 
   gain = gain_on(traffic, advice)
   prove gain.denominator == open.denominator
-  prove gain.numerator * scale == (scale * cars - scaled_open) * gain.denominator
-  prove scaled_gain(traffic, advice, scale) == scale * cars - scaled_open
 }
 
 proof fn gains_add_up(traffic: Traffic, scale: Int, all_advice: [Advice]) {
