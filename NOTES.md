@@ -28,8 +28,8 @@
     and before any figures are worked out.
 11. The plan's bays are exactly those recommended. Each lies inside its stretch, and none overlaps
     another.
-12. A stretch is said to gain less than `min-gain` only if its exact gain is less. Every such
-    stretch is left open, unless that would break rule 5 or 6. `min-gain` changes no other advice.
+12. A stretch is said to gain less than `min-gain` only if its exact gain is less. Bays that
+    gain less are never recommended, unless rule 5 or 6 needs them, and no other advice changes.
 13. The report, its totals and the plan all give the same advice.
 
 ## Other rules

@@ -26,8 +26,8 @@ It exits with 1 for a mistake in the street, 2 for a wrong option or a file that
     driveway 29m 33.5m       # its start and end, measured along the curb above
 
 **A plain length is in half meters,** so `9` is the same as `4.5m`. Every kind of line is needed
-except `driveway` and `min-gain` (see below), and all but `maneuver`, `pull-up` and `min-gain` can be
-repeated. To require nothing, write `require van 0%`.
+except `driveway` and `min-gain` (see below), and all but `maneuver`, `pull-up` and `min-gain` can
+be repeated. To require nothing, write `require van 0%`.
 
 **A stretch may be 1000 m long at most.** A curb or a street may be any length, if driveways break
 it up. A street with a longer stretch is refused before any figures are worked out. The message
@@ -153,7 +153,8 @@ too: one that takes 1.5 m makes 300 m about 25 times as slow. A run that's still
 says so on standard error.
 
 With an overall share, 100 stretches of up to 60 m have taken about 2 s at worst, and 500 of them
-about 10 s. `--plan` works out the same figures as the report, so it's no quicker.
+about 10 s, or a minute with a share of 79%. `min-gain` adds little. `--plan` works out the
+same figures as the report, so it's no quicker.
 
 ## What's proved, and what's only tested
 
@@ -179,11 +180,17 @@ Proved:
   ordinary share of them holds that vehicle with its maneuvering space.
 - With no overall share, a recommended layout parks more cars than the average that's worked out for
   open curb. No bays of the chosen lengths that fit the stretch and meet the shares park more than
-  it does, whether the report shows them or not. Open curb is recommended only if no such bays park
-  more than its average. The mixed layout has the most usable bays of them all.
-- With an overall share, the street's recommended bays meet it. No other choice of open curb or
-  usable bays of the chosen lengths that meets every share parks more on the street, or wins a tie
-  by the order that's given above. If anything is painted, the street parks more than on open curb.
+  it does, whether the report shows them or not. Before `min-gain` is applied, open curb is
+  recommended only if no such bays park more than its average. The mixed layout has the most usable
+  bays of them all.
+- With an overall share, the street's recommended bays meet it, and if anything is painted, the
+  street parks more than on open curb. Both hold with `min-gain` too. Before it's applied, no other
+  choice of open curb or usable bays of the chosen lengths that meets every share parks more on the
+  street, or wins a tie by the order that's given above.
+- `min-gain` changes nothing but to leave open stretches whose exact gain is less, and only those
+  are marked as gaining less. Without the line, that step changes nothing. It leaves all of them
+  open, unless the street would then miss an overall share, or have bays that park no more than open
+  curb. In that case, one stays painted only if leaving it open as well would do one of those.
 - The positions that are worked out for the plan are exactly the recommended bays, end to end from
   the start of their stretch. Each lies inside its stretch, and none overlaps another.
 - A layout's average number of cars is the number that the recommendation went by. The street's
@@ -203,11 +210,14 @@ Only tested:
   own curb's name.
 - Which lengths a stretch's bays get with an overall share, once their numbers are chosen. The
   advice is compared with a model that tries every choice, on up to four stretches of up to 24 m.
+- The order in which small gains are left open when an overall share needs some of them, on a few
+  examples. It doesn't always paint the fewest stretches possible.
 - Printing the plan, with its bays' order and numbers, what each holds, and the counts for each
-  share. Generated plans are read back and compared with the report.
+  share. Generated plans are read back and compared with the report, with and without `min-gain`.
 - Reading the street, and rounding and printing the report. Generated streets are written out and
   read back. So are reports with up to three required shares, and their chances, each layout's row,
-  the recommendation and the totals are checked.
+  the recommendation and the totals are checked. Reading `min-gain`, and the report's words for it,
+  are checked on examples.
 - Which `#` is part of a name, with generated names and comments.
 - That the refusal of a long stretch names the first one and its line, and comes before any figures
   and after any other mistake.
