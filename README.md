@@ -158,9 +158,14 @@ same figures as the report, so it's no quicker.
 
 ## What's proved, and what's only tested
 
-The proofs start from the street once it has been read, and end at the exact figures and advice that
-the report and the plan are written from. They cover every street, but say nothing of a run that
-doesn't finish.
+The proofs cover every street, but say nothing of a run that doesn't finish. They have two gaps:
+
+- **Reading and printing are only tested.** The proofs start from the street as it was read, and end
+  at the figures and advice that the report and the plan are written from. So they can't keep a bay
+  off a driveway that wasn't read.
+- **The chance of each case is only tested.** A case is one way that a stretch can fill up. So
+  where a rule below compares bays with open curb, or speaks of a gain, it's proved for the average
+  that the program works out. That this is the true average is only tested.
 
 Proved:
 
@@ -178,19 +183,21 @@ Proved:
   fits has just one, with its maneuvering space inside the bay, and the other bays have none.
 - A layout is recommended only if its bays have the chosen lengths and can all be used, and each
   ordinary share of them holds that vehicle with its maneuvering space.
-- With no overall share, a recommended layout parks more cars than the average that's worked out for
-  open curb. No bays of the chosen lengths that fit the stretch and meet the shares park more than
-  it does, whether the report shows them or not. Before `min-gain` is applied, open curb is
-  recommended only if no such bays park more than its average. The mixed layout has the most usable
-  bays of them all.
+- With no overall share, a recommended layout parks more cars than open curb. Of all the layouts of
+  the chosen lengths that fit the stretch and meet the shares, shown in the report or not, the mixed
+  one has the most usable bays. None of them parks more than the advice, unless `min-gain` has left
+  the stretch open.
 - With an overall share, the street's recommended bays meet it, and if anything is painted, the
-  street parks more than on open curb. Both hold with `min-gain` too. Before it's applied, no other
-  choice of open curb or usable bays of the chosen lengths that meets every share parks more on the
-  street, or wins a tie by the order that's given above.
-- `min-gain` changes nothing but to leave open stretches whose exact gain is less, and only those
-  are marked as gaining less. Without the line, that step changes nothing. It leaves all of them
-  open, unless the street would then miss an overall share, or have bays that park no more than open
-  curb. In that case, one stays painted only if leaving it open as well would do one of those.
+  street parks more than on open curb. Both hold with `min-gain` too.
+- With an overall share, no other choice of open curb or usable bays of the chosen lengths that
+  meets every share parks more on the street, unless `min-gain` has left a stretch open. Ties go by
+  the order in "A share of the whole street".
+- `min-gain` changes the advice only by leaving open stretches that gain less than it, compared
+  exactly. No other stretch is marked as gaining less.
+- With no overall share, every stretch that gains less than `min-gain` is left open. With one, they
+  all are if the street then still meets the share, and beats open curb or has no bays. If not, each
+  that stays painted is needed: leaving just that one open as well would break one of those two
+  rules. The street as a whole may then gain less than `min-gain`.
 - The positions that are worked out for the plan are exactly the recommended bays, end to end from
   the start of their stretch. Each lies inside its stretch, and none overlaps another.
 - A layout's average number of cars is the number that the recommendation went by. The street's
@@ -221,8 +228,8 @@ Only tested:
 - Which `#` is part of a name, with generated names and comments.
 - That the refusal of a long stretch names the first one and its line, and comes before any figures
   and after any other mistake.
-- That a run doesn't panic, that a slow one warns, and that 100 stretches with an overall share take
-  under 10 s.
+- That a run doesn't panic, that a slow one warns, and that 100 stretches of up to 60 m take under
+  10 s, with the example's traffic and an overall share.
 
 Checked as it runs: dividing by a common factor leaves no remainder, a share is only required for a
 vehicle in the mix, and no more than one is overall.
