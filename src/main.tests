@@ -657,3 +657,19 @@ test "a min-gain with three places, or a second one, is refused at its line" wit
       == refused(1, "line 12: min-gain is given twice")
   })
 }
+
+fn refused_for_keyword(keyword: Str) -> CommandResult {
+  hint = "give it a line of its own, or put a # before the number"
+  refused(1, "line 8: a name can't hold \"{keyword}\" with a number after it: {hint}")
+}
+
+test "a line that's run into a curb's name is refused" with scenarios {
+  (lines, keyword) = each(
+    ("curb 61m Mill Lane (driveway 29m 33.5m)", "driveway"),
+    ("curb 29m Mill Lanecurb 20m Oak Road\ndriveway 3m 7m", "curb"),
+    ("curb 27m Mill Lanemin-gain 0.25", "min-gain"),
+  )
+  with_tool(() => {
+    expect run_command("--plan", input: "{town_lines}\n{lines}\n") == refused_for_keyword(keyword)
+  })
+}
