@@ -48,7 +48,43 @@ spec fn is_within_limit(curb: Curb) -> Bool {
   every stretch in curb.stretches() { stretch.end - stretch.start <= 2 * 1000 }
 }
 
+// The keywords are written out too.
+spec fn is_keyword_at(name: [u8], at: Int) -> Bool {
+  is_word_at(name, at, "vehicle")
+    or is_word_at(name, at, "maneuver")
+    or is_word_at(name, at, "pull-up")
+    or is_word_at(name, at, "bays")
+    or is_word_at(name, at, "require")
+    or is_word_at(name, at, "curb")
+    or is_word_at(name, at, "driveway")
+    or is_word_at(name, at, "driveways")
+    or is_word_at(name, at, "min-gain")
+}
+
+// The word is here in any mix of capitals, and no letter from A to Z follows it.
+spec fn is_word_at(name: [u8], at: Int, word: [u8]) -> Bool {
+  0 <= at <= name.size - word.size
+    and (every i in 0..word.size { name[at + i].lower_ascii() == word[i] })
+    and name.get(at + word.size) is not some('a'..='z' | 'A'..='Z')
+}
+
+// A run of digits starts here, and not directly after a #.
+spec fn is_number_at(name: [u8], at: Int) -> Bool {
+  name.get(at) is some('0'..='9') and name.get(at - 1) is not some('#' | '0'..='9')
+}
+
+spec fn could_hide_a_line(name: [u8]) -> Bool {
+  any later in 0..name.size {
+    is_number_at(name, later) and any at in 0..later { is_keyword_at(name, at) }
+  }
+}
+
 pub fn parse(text: Str) -> Street {
+  // No name holds a keyword with a number anywhere after it.
+  claim if succeeds {
+    every curb in result.curbs { not could_hide_a_line(curb.name) }
+  }
+
   // No figures are ever worked out for a stretch that's too long.
   claim if succeeds {
     every curb in result.curbs { is_within_limit(curb) }

@@ -406,3 +406,54 @@ test "a street is refused just for its first stretch over 1000 m, if nothing els
   expect mistake_in("{text}\nkerb").line == text.lines().size + 1
   expect mistake_in(text.replace("maneuver 2", "")) == missing(:maneuver)
 }
+
+test "no line is lost in the name before it, however it's joined or wrapped" {
+  line = each(sample.lines()[2..] + ["min-gain 0.25", "driveways at 3m and 9m"])
+  keyword = line.cut(' ').0
+  for joined in [line, " {line}", " ({line})", ", {line}, north side", " #2{line.upper_ascii()}."] {
+    expect refusal("curb 61m Mill Lane{joined}") == keyword_refusal(keyword)
+  }
+}
+
+fn keyword_refusal(keyword: Str) -> Text {
+  "a name can't hold \"{keyword}\" with a number after it: "
+    + "give it a line of its own, or put a # before the number"
+}
+
+// What may come between a keyword and a number, and whether the name is refused then.
+table Between | text: Str      | is_refused: Bool {
+  nothing     | ""             | true
+  space       | " "            | true
+  sign        | ":"            | true
+  words       | " at the no. " | true
+  accent      | "é "           | true
+  after_mark  | " #12 or "     | true
+  after_point | " #1."         | true
+  letter      | "h "           | false
+  capital     | "Z"            | false
+  mark        | "#"            | false
+  long_mark   | " at #10"      | false
+}
+
+test "a keyword counts in any capitals, unless a letter follows it or its number has a #" (
+  before: List<Piece>,
+  capitals: [Bool; 9],
+  digit: Digit,
+) {
+  for keyword in "vehicle maneuver pull-up bays require curb driveway driveways min-gain".words() {
+    var start = "Oak{text_of(before)}".words().list().join(" ")
+    for at, byte in keyword.bytes {
+      start.push_char(Char(if capitals[at] { byte.upper_ascii() } else { byte }))
+    }
+
+    expect parse("{sample}\ncurb 61m {start}").curbs[2].name == start
+    for between in Between.all {
+      name = "{start}{between.text}{digit}"
+      if between.is_refused {
+        expect refusal("curb 61m {name}") == keyword_refusal(keyword)
+      } else {
+        expect parse("{sample}\ncurb 61m {name}").curbs[2].name == name
+      }
+    }
+  }
+}
