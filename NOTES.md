@@ -31,6 +31,7 @@
 12. A stretch is said to gain less than `min-gain` only if its exact gain is less. Bays that
     gain less are never recommended, unless rule 5 or 6 needs them, and no other advice changes.
 13. The report, its totals and the plan all give the same advice.
+14. No accepted name holds a keyword with a number after it, as README.md defines those.
 
 ## Other rules
 
@@ -69,9 +70,8 @@
 - A bay that's too short for every vehicle parks nothing. It's shown, but never recommended.
 - Driveways may overlap and come in any order. One that runs past the end of its curb is refused.
 - Any of Unicode's line breaks ends a line, and a tab counts as a space.
-- A curb's name can't hide a measurement: one that holds `driveway START END` is refused. So is one
-  that starts with a lower-case unit after a plain length, as in `curb 61 m Mill Lane`. Both are
-  refused even if a number is joined to the end, as in `driveway 29m 33.5m#1`.
+- If a name has several keywords, its refusal names the nearest one before the first number that
+  follows any of them. Only the digits from 0 to 9 make a number.
 - Percentages in the input are whole numbers. A `require` line comes after its vehicle.
 - Printed numbers have two places, and a tie rounds to the even digit, so that the printed lengths
   add up too. A chance is never rounded to 0% or 100%, and chances below 0.01% share a row.

@@ -39,6 +39,21 @@ space, a `#` that's directly followed by a digit from 0 to 9 is part of the name
 `#7` are names, `curb 29m Block #1 # north side` is named "Block #1", and `curb 29m Lot #B` is named
 "Lot".
 
+**A name takes the rest of its line,** so it could swallow another line, or part of its own length.
+These are refused:
+
+- A name that holds a keyword with a number anywhere after it, as in `Mill Lane (driveway 29m
+  33.5m)`, `Mill Lanecurb 20m Oak Road` or `from driveway 2 to 4`. The keywords are the eight words
+  that begin lines, and `driveways`, in any mix of capitals. One counts whatever comes before it,
+  but not if a letter from A to Z directly follows it. A number is a run of digits that doesn't
+  directly follow `#`. So `Bayshore Road 2` and `north curb #12` are names.
+- After a plain length, a name that starts with a lower-case unit, as in `curb 61 m Mill Lane` or
+  `curb 61 m#1`. `curb 14 M Street` is valid.
+
+**These checks can't catch every slip.** A line that's joined to a comment is still lost, as is a
+misspelled one that's joined to a name, and `curb 61 Meters Oak` is read as 30.5 m. So check the
+names and lengths in the output against your survey.
+
 **List only the vehicles that are meant to count as cars.** Every vehicle counts as one car, and a
 gap waits for any vehicle that fits it. So one rare short vehicle, such as a motorcycle, can decide
 the advice: one of 2 m in 10,000 takes the example's 29 m from 4.26 cars to 5.08, and open curb wins
@@ -171,6 +186,7 @@ Proved:
 
 - A street with no other mistake is refused just when one of its stretches is longer than 1000 m.
   Otherwise the check leaves it as it was read.
+- No accepted name holds a keyword with a number after it, and that check refuses no other name.
 - The stretches are exactly the curb that isn't driveway, none overlaps another, and each gets its
   own advice.
 - Every chance and average is counted from a list of cases, each with its own vehicles and gaps. In

@@ -107,7 +107,7 @@ test "every other # starts a comment" with scenarios {
 test "a driveway after a curb's number is refused" with scenarios {
   with_tool(() => {
     expect run_command("", input: "{town_lines}\ncurb 61m Mill Lane #2 driveway 29m 33.5m\n")
-      == refused(1, "line 8: a driveway needs a line of its own")
+      == refused_for_keyword("driveway")
   })
 }
 

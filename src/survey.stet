@@ -31,6 +31,7 @@ table Keyword | word: Str  | operands: Str {
 fn Keyword.usage(self) -> Text { "{@word} {@operands}" }
 
 type ListedCurb { line: Int, curb: Curb }
+  claim not could_hide_a_line(@curb.name)
 
 // What has been read so far.
 type Draft {
@@ -218,7 +219,7 @@ fn Draft.add_requirement(edit self, name: Str, percent: Str, is_overall: Bool) {
   @requirements.push(Requirement { vehicle, share: read_percent(percent), is_overall })
 }
 
-// A name takes the rest of its line, so it could hide a measurement.
+// A name takes the rest of its line, so it could hide a measurement or another line.
 fn Draft.add_curb(edit self, line: Int, length: Str, name: [Str]) {
   require not name.is_empty()
 
@@ -228,11 +229,13 @@ fn Draft.add_curb(edit self, line: Int, length: Str, name: [Str]) {
     fail BadLine { message: "\"{length} {word}\" isn't a length: {hint}" }
   }
 
-  if holds_driveway(name) {
-    fail BadLine { message: "a driveway needs a line of its own" }
+  full_name = name.join(" ")
+  if keyword_before_number(full_name) is some(keyword) {
+    hint = "give it a line of its own, or put a # before the number"
+    fail BadLine { message: "a name can't hold \"{keyword}\" with a number after it: {hint}" }
   }
 
-  curb = Curb { name: name.join(" "), length: read_positive_length(length) }
+  curb = Curb { name: full_name, length: read_positive_length(length) }
   @curbs.push(ListedCurb { line, curb })
 }
 
@@ -241,19 +244,44 @@ fn is_unit(word: Str) -> Bool {
   "m meter meters metre metres cm km ft feet yd yards".words().has(word.trim_chars(punctuation))
 }
 
-fn holds_driveway(words: [Str]) -> Bool {
-  for at in 2..words.size {
-    if words[at - 2].ends_with(Keyword.driveway.word)
-        and parse_length(words[at - 1]) is not none
-        and parse_length(without_number(words[at])) is not none {
-      return true
+// Finds the first number that comes after a keyword, and returns the nearest keyword before it.
+fn keyword_before_number(name: [u8]) -> Str? {
+  claim (result is not none) == could_hide_a_line(name)
+
+  var nearest: Str? = none
+  for at, byte in name {
+    invariant (nearest is not none) == any earlier in 0..at { is_keyword_at(name, earlier) }
+    invariant every later in 0..at {
+      not (is_number_at(name, later) and any earlier in 0..later { is_keyword_at(name, earlier) })
     }
+
+    if nearest is not none and byte.is_digit() and name[at - 1] is not '#' | '0'..='9' {
+      return nearest
+    }
+
+    if keyword_at(name, at) is some(keyword) { nearest = keyword }
   }
 
-  false
+  none
 }
 
-// A curb's number can follow a measurement with no space, as in "33.5m#1".
+fn keyword_at(name: [u8], at: Size) -> Str? {
+  claim (result is not none) == is_keyword_at(name, at)
+
+  for keyword in Keyword.all {
+    if has_word_at(name, at, keyword.word) { return keyword.word }
+  }
+
+  if has_word_at(name, at, "driveways") { "driveways" } else { none }
+}
+
+// What comes before it doesn't matter, since joining two files gives "Mill Lanecurb 20m".
+fn has_word_at(name: [u8], at: Size, word: [u8]) -> Bool {
+  found = name.slice(at, at + word.size) else return false
+  found.equals_no_case_ascii(word) and name.get(at + word.size) is not some('a'..='z' | 'A'..='Z')
+}
+
+// A curb's number can follow a unit with no space, as in "61 m#1".
 fn without_number(word: Str) -> Str { word.cut('#').0 }
 
 fn Draft.add_driveway(edit self, start: Length, end: Length) {

@@ -178,8 +178,9 @@ test "a driveway isn't lost in the name or the comment before it" {
 }
 
 test "a driveway on its curb's line is refused, but a name may mention one" {
-  expect refusal("curb 61m Oak Road driveway 29m 33.5m") == "a driveway needs a line of its own"
-  name = each("Oak Road by the driveway", "Oak Road from driveway 2 to 4")
+  hiding = each("Oak Road driveway 29m 33.5m", "Oak Road from driveway 2 to 4")
+  expect refusal("curb 61m {hiding}") == keyword_refusal("driveway")
+  name = each("Oak Road by the driveway", "Oak Road from driveway #2 to #4", "4 by the driveway")
   expect parse("{sample}\ncurb 61m {name}").curbs[2].name == name
 }
 
@@ -366,7 +367,7 @@ test "a curb's number doesn't hide a measurement in its name" (digit: Digit, res
     "Oak driveway 29m 33.5m{number}",
     "driveway 58 67 {number}",
   ] {
-    expect refusal("curb 61m {name}") == "a driveway needs a line of its own"
+    expect refusal("curb 61m {name}") == keyword_refusal("driveway")
   }
 
   expect refusal("curb 61 m{number}") == refusal("curb 61 m")
@@ -456,4 +457,8 @@ test "a keyword counts in any capitals, unless a letter follows it or its number
       }
     }
   }
+}
+
+test "of several keywords, the message names the nearest before the number" {
+  expect refusal("curb 61m north curb #1min-gain 0.25 bays 9") == keyword_refusal("min-gain")
 }
