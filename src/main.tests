@@ -673,3 +673,35 @@ test "a line that's run into a curb's name is refused" with scenarios {
     expect run_command("--plan", input: "{town_lines}\n{lines}\n") == refused_for_keyword(keyword)
   })
 }
+
+test "a no-break space doesn't hide a unit" with scenarios {
+  hint = "write half meters, as in 9, or meters with no space, as in 4.5m"
+  with_tool(() => {
+    expect run_command("--plan", input: "{town_lines}\ncurb 61 m\u{a0}Mill Lane\n")
+      == refused(1, "line 8: \"61 m\" isn't a length: {hint}")
+  })
+}
+
+test "names that only look like a slip are kept, and printed with plain spaces" with scenarios {
+  street = """
+    {town_lines}
+    curb 12m Bayshore Road 2
+    curb 22 5th Avenue, north curb #12
+    curb 14m Lot 4\u{a0}by the driveway\u{a0}
+    curb 14 M Street
+    curb 6m 200m from Oak Road
+    """
+  expected = """
+    Bayshore Road 2: 0 m to 12 m: leave open
+    5th Avenue, north curb #12: 0 m to 11 m: leave open
+    Lot 4 by the driveway: 0 m to 14 m: paint 2 x 7 m
+      bay 1: 0 m to 7 m, holds van
+      bay 2: 7 m to 14 m, holds van
+    M Street: 0 m to 7 m: leave open
+    200m from Oak Road: 0 m to 6 m: leave open
+    Bays for van (20%): 2 of 2
+    Cars: 7.26, against 7.18 on open curb
+
+    """
+  expect_output("--plan", street, expected)
+}
