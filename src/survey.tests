@@ -462,3 +462,31 @@ test "a keyword counts in any capitals, unless a letter follows it or its number
 test "of several keywords, the message names the nearest before the number" {
   expect refusal("curb 61m north curb #1min-gain 0.25 bays 9") == keyword_refusal("min-gain")
 }
+
+// These are all of Unicode's spaces, apart from the plain one and those that end a line.
+const other_spaces = "\t\u{a0}\u{1680}\u{2000}\u{2001}\u{2002}\u{2003}\u{2004}\u{2005}\u{2006}"
+  + "\u{2007}\u{2008}\u{2009}\u{200a}\u{202f}\u{205f}\u{3000}"
+
+table NamePart | text: Str {
+  space        | " "
+  word         | "Oak"
+  unit         | "m"
+  number       | "200"
+  keyword      | "driveway"
+  mark         | "#"
+}
+
+test "in a name, any space counts as a plain one" (parts: List<NamePart>, is_in_meters: Bool) {
+  start = "{sample}\ncurb {if is_in_meters { "61m" } else { "61" }} "
+  name = parts.map(part => part.text).join("")
+  for space in other_spaces.chars {
+    expect outcome_of(start + name.replace(" ", "{space}")) == outcome_of(start + name)
+  }
+}
+
+test "outside a name, a no-break space doesn't part words" {
+  expect refusal("curb 61m\u{a0}Oak Road").starts_with("61m\u{a0}Oak isn't a length")
+  expect refusal("curb\u{a0}61m Oak").starts_with("curb\u{a0}61m isn't one of")
+  expect refusal("driveway 1\u{a0}2") == `expected "driveway START END"`
+  expect parse("{sample}\nvehicle mini\u{a0}bus 14 1").traffic.vehicles[3].name == "mini\u{a0}bus"
+}
