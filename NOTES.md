@@ -70,6 +70,9 @@
 - A bay that's too short for every vehicle parks nothing. It's shown, but never recommended.
 - Driveways may overlap and come in any order. One that runs past the end of its curb is refused.
 - Any of Unicode's line breaks ends a line, and a tab counts as a space.
+- Unicode's other spaces count only within a curb's name, so one can't part the name from the
+  length. They're its White_Space characters, which leave out the zero-width ones. A name that has
+  nothing else is missing.
 - If a name has several keywords, its refusal names the nearest one before the first number that
   follows any of them. Only the digits from 0 to 9 make a number.
 - Percentages in the input are whole numbers. A `require` line comes after its vehicle.

@@ -40,7 +40,7 @@ space, a `#` that's directly followed by a digit from 0 to 9 is part of the name
 "Lot".
 
 **A name takes the rest of its line,** so it could swallow another line, or part of its own length.
-These are refused:
+Within it, every Unicode space counts as a plain one, and is printed as one. These are refused:
 
 - A name that holds a keyword with a number anywhere after it, as in `Mill Lane (driveway 29m
   33.5m)`, `Mill Lanecurb 20m Oak Road` or `from driveway 2 to 4`. The keywords are the eight words

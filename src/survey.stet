@@ -1,6 +1,7 @@
 // Reads the authority's description of a street. README.md gives the format.
 import big { Nat }
 import system
+import unicode
 import ./advice { Street }
 import ./bays { Policy, Requirement }
 import ./curb { Curb, Length, Span }
@@ -183,7 +184,7 @@ fn Draft.add(edit self, line: Int, keyword: Keyword, operands: [Str]) {
     (:required, [_, _, _, ..]) => fail BadLine {
       message: "expected \"{keyword.usage()}\", and then \"overall\" or nothing",
     }
-    (:curb, [length, _, ..]) => @add_curb(line, length, operands[1..])
+    (:curb, [length, ..]) => @add_curb(line, length, operands[1..].join(" "))
     (:driveway, [start, end]) => @add_driveway(read_length(start), read_length(end))
     (:min_gain, [cars]) => {
       if @min_gain is not none { fail BadLine { message: "min-gain is given twice" } }
@@ -220,22 +221,22 @@ fn Draft.add_requirement(edit self, name: Str, percent: Str, is_overall: Bool) {
 }
 
 // A name takes the rest of its line, so it could hide a measurement or another line.
-fn Draft.add_curb(edit self, line: Int, length: Str, name: [Str]) {
-  require not name.is_empty()
-
-  word = without_number(name[0])
+fn Draft.add_curb(edit self, line: Int, length: Str, written_name: Str) {
+  words = unicode.words(written_name)  // Any space counts here, even a no-break one.
+  first = words.first() else fail BadLine { message: "expected \"{Keyword.curb.usage()}\"" }
+  word = without_number(first)
   if length.parse_digits(10) is not none and is_unit(word) {
     hint = "write half meters, as in 9, or meters with no space, as in 4.5m"
     fail BadLine { message: "\"{length} {word}\" isn't a length: {hint}" }
   }
 
-  full_name = name.join(" ")
-  if keyword_before_number(full_name) is some(keyword) {
+  name = words.join(" ")
+  if keyword_before_number(name) is some(keyword) {
     hint = "give it a line of its own, or put a # before the number"
     fail BadLine { message: "a name can't hold \"{keyword}\" with a number after it: {hint}" }
   }
 
-  curb = Curb { name: full_name, length: read_positive_length(length) }
+  curb = Curb { name, length: read_positive_length(length) }
   @curbs.push(ListedCurb { line, curb })
 }
 
