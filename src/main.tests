@@ -705,3 +705,12 @@ test "names that only look like a slip are kept, and printed with plain spaces" 
     """
   expect_output("--plan", street, expected)
 }
+
+test "a length that's cut at a space is refused" with scenarios {
+  (line, length) = each(("curb 1 200m Long Road", "1 200m"), ("curb 61 1/2m Oak", "61 1/2m"))
+  hint = "write half meters, as in 9, or meters with no space, as in 4.5m"
+  with_tool(() => {
+    expect run_command("--plan", input: "{town_lines}\n{line}\n")
+      == refused(1, "line 8: \"{length}\" isn't a length: {hint}")
+  })
+}
