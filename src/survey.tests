@@ -490,3 +490,28 @@ test "outside a name, a no-break space doesn't part words" {
   expect refusal("driveway 1\u{a0}2") == `expected "driveway START END"`
   expect parse("{sample}\nvehicle mini\u{a0}bus 14 1").traffic.vehicles[3].name == "mini\u{a0}bus"
 }
+
+test "meters with a space before any digit are never read as half meters" (meters: u16) {
+  for fraction in ["", ".5", ",50", "1/2", ",000.5"] {
+    written = "{meters}{fraction}"
+    for at in 1..written.size {
+      if not written[at].is_digit() { continue }
+      for rest in ["m Oak Road", "m", "m, Oak Road", "m#1", "meters Oak Road"] {
+        line = "curb {written[..at]} {written[at..]}{rest}"
+        expect read_lines("{sample}\n{line}") fails Mistake { line: 13, .. }
+      }
+    }
+  }
+}
+
+test "a name may start with any other number, or with meters after a length in meters" (
+  number: u16,
+) {
+  for rest in ["", "th Avenue", " Main Street", "M Street", "/2 Oak", "-5m", "a 5m", "#1m"] {
+    name = "{number}{rest}"
+    expect parse("{sample}\ncurb 22 {name}").curbs[2] == Curb { name, length: 22 }
+  }
+
+  name = "{number}m from Oak Road"
+  expect parse("{sample}\ncurb 6m {name}").curbs[2] == Curb { name, length: 12 }
+}
