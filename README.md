@@ -49,10 +49,13 @@ Within it, every Unicode space counts as a plain one, and is printed as one. The
   directly follow `#`. So `Bayshore Road 2` and `north curb #12` are names.
 - After a plain length, a name that starts with a lower-case unit, as in `curb 61 m Mill Lane` or
   `curb 61 m#1`. `curb 14 M Street` is valid.
+- After a plain length, a name that starts with a number of meters: a digit, then any digits, `.`,
+  `,` or `/`, and then `m`. So `curb 1 200m Long Road` and `curb 61 1/2m Oak` are refused, and
+  `curb 22 5th Avenue` is valid.
 
 **These checks can't catch every slip.** A line that's joined to a comment is still lost, as is a
-misspelled one that's joined to a name, and `curb 61 Meters Oak` is read as 30.5 m. So check the
-names and lengths in the output against your survey.
+misspelled one that's joined to a name. `curb 61 Meters Oak` is read as 30.5 m, and
+`curb 1 200 m Long Road` as 0.5 m. So check the names and lengths in the output against your survey.
 
 **List only the vehicles that are meant to count as cars.** Every vehicle counts as one car, and a
 gap waits for any vehicle that fits it. So one rare short vehicle, such as a motorcycle, can decide
@@ -241,7 +244,8 @@ Only tested:
   read back. So are reports with up to three required shares, and their chances, each layout's row,
   the recommendation and the totals are checked. Reading `min-gain`, and the report's words for it,
   are checked on examples.
-- Which `#` is part of a name, with generated names and comments.
+- Which `#` is part of a name, with generated names and comments. So are the spaces in a name, the
+  refusal of one that starts with a unit or with meters, and which keyword a refusal names.
 - That the refusal of a long stretch names the first one and its line, and comes before any figures
   and after any other mistake.
 - That a run doesn't panic, that a slow one warns, and that 100 stretches of up to 60 m take under

@@ -11,6 +11,7 @@ import ./report
 import ./traffic { Percent, PositiveLength, Traffic, Vehicle }
 
 const punctuation = ascii_set(".,:;()")
+const number_chars = ascii_set("0123456789.,/")
 const max_stretch_length: Length = 2000  // This is 1000 m.
 
 // `line` is none if the mistake is a line that's missing.
@@ -225,7 +226,7 @@ fn Draft.add_curb(edit self, line: Int, length: Str, written_name: Str) {
   words = unicode.words(written_name)  // Any space counts here, even a no-break one.
   first = words.first() else fail BadLine { message: "expected \"{Keyword.curb.usage()}\"" }
   word = without_number(first)
-  if length.parse_digits(10) is not none and is_unit(word) {
+  if length.parse_digits(10) is not none and (is_unit(word) or starts_with_meters(word)) {
     hint = "write half meters, as in 9, or meters with no space, as in 4.5m"
     fail BadLine { message: "\"{length} {word}\" isn't a length: {hint}" }
   }
@@ -243,6 +244,11 @@ fn Draft.add_curb(edit self, line: Int, length: Str, written_name: Str) {
 // A capital makes it a name, as in "M Street".
 fn is_unit(word: Str) -> Bool {
   "m meter meters metre metres cm km ft feet yd yards".words().has(word.trim_chars(punctuation))
+}
+
+// This is what's left of a length that has a space in it, such as "1 200m" or "61 1/2m".
+fn starts_with_meters(word: [u8]) -> Bool {
+  word.first() is some('0'..='9') and word.get(word.skip(0, number_chars)) is some('m')
 }
 
 // Finds the first number that comes after a keyword, and returns the nearest keyword before it.
