@@ -714,3 +714,118 @@ test "a length that's cut at a space is refused" with scenarios {
       == refused(1, "line 8: \"{length}\" isn't a length: {hint}")
   })
 }
+
+test "a street isn't painted for less than min-gain in all" with scenarios {
+  street = """
+    {traffic_lines}
+    bays 5.5m 7m
+    require van 20% overall
+    min-gain 0.25
+    curb 12m A
+    curb 22.5m B
+    """
+  expected = """
+    A: 0 m to 12 m: leave open
+    B: 0 m to 22.5 m: leave open
+    Bays for van (20% overall): 0 of 0
+    Cars: 4.98, against 4.98 on open curb
+
+    """
+  expect_output("--plan", street, expected)
+}
+
+test "the report says which stretches are left open for the whole street" with scenarios {
+  street = """
+    {traffic_lines}
+    bays 5.5m 7m
+    require van 50% overall
+    min-gain 0.25
+    curb 22.5m Ash Way
+    curb 18m Elm Row
+    curb 13.5m Quay
+    """
+  expected = """
+    == Ash Way: 0 m to 22.5 m (22.5 m usable) ==
+
+    Cars on open curb  Chance
+                    2   2.70%  #
+                    3  69.22%  ############################
+                    4  28.08%  ###########
+
+    On average  Cars  Occupied  Wasted  Bays for van (50% overall)
+    open curb   3.25   17.96 m  4.54 m
+    3 x 7 m     3.00   16.72 m  5.78 m  3 of 3
+    4 x 5.5 m   4.00   21.29 m  1.21 m  0 of 4
+
+    Recommended: open curb, as the whole street would gain less than 0.25 cars
+
+    == Elm Row: 0 m to 18 m (18 m usable) ==
+
+    Cars on open curb  Chance
+                    2  41.43%  #################
+                    3  58.57%  #######################
+
+    On average           Cars  Occupied  Wasted  Bays for van (50% overall)
+    open curb            2.59   14.26 m  3.74 m
+    1 x 7 m + 2 x 5.5 m  3.00   16.22 m  1.78 m  1 of 3
+    3 x 5.5 m            3.00   15.97 m  2.03 m  0 of 3
+    2 x 7 m              2.00   11.15 m  6.85 m  2 of 2
+
+    Recommended: open curb, as the whole street would gain less than 0.25 cars
+
+    == Quay: 0 m to 13.5 m (13.5 m usable) ==
+
+    Cars on open curb  Chance
+                    1  11.68%  #####
+                    2  88.32%  ###################################
+
+    On average           Cars  Occupied  Wasted  Bays for van (50% overall)
+    open curb            1.88   10.39 m  3.11 m
+    1 x 7 m + 1 x 5.5 m  2.00   10.90 m  2.60 m  1 of 2
+    2 x 5.5 m            2.00   10.65 m  2.85 m  0 of 2
+    1 x 7 m              1.00    5.58 m  7.92 m  1 of 1
+
+    Recommended: open curb, as 1 x 7 m + 1 x 5.5 m gains less than 0.25 cars
+
+    == Whole street: 3 stretches (54 m usable) ==
+
+    Cars on open curb  Chance
+                    5   0.13%
+                    6   4.52%  ##
+                    7  32.82%  #############
+                    8  48.00%  ###################
+                    9  14.53%  ######
+
+    On average      Cars  Occupied   Wasted
+    open curb       7.72   42.61 m  11.39 m
+    as recommended  7.72   42.61 m  11.39 m
+
+    Bays for van (50% overall): 0 of 0
+
+    """
+  expect_output("", street, expected)
+}
+
+test "a stretch is still painted at a loss if the street gains enough" with scenarios {
+  street = """
+    {traffic_lines}
+    bays 5.5m 7m
+    require van 50% overall
+    min-gain 0.25
+    curb 11m Ash Way
+    curb 22m Elm Row
+    """
+  expected = """
+    Ash Way: 0 m to 11 m: paint 2 x 5.5 m
+      bay 1: 0 m to 5.5 m, holds family
+      bay 2: 5.5 m to 11 m, holds family
+    Elm Row: 0 m to 22 m: paint 3 x 7 m
+      bay 3: 0 m to 7 m, holds van
+      bay 4: 7 m to 14 m, holds van
+      bay 5: 14 m to 21 m, holds van
+    Bays for van (50% overall): 3 of 5
+    Cars: 5.00, against 4.70 on open curb
+
+    """
+  expect_output("--plan", street, expected)
+}
