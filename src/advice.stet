@@ -283,6 +283,11 @@ pub fn Street.advise(self) -> List<Advice> {
     }
   }
 
+  // If anything is painted, the whole street gains at least `min-gain`.
+  claim if street_gains_less(self, result) {
+    every advice in result { advice.recommended is none }
+  }
+
   // A stretch is said to gain less than `min-gain` only if it does, and then it's left open.
   claim every advice in result {
     if advice.declined is some(layout) {

@@ -307,3 +307,34 @@ test "a small gain is left open, unless that would break a rule, and nothing els
     expect one_fewer == advised or not keeps_the_rules(one_fewer, open_cars, vans)
   }
 }
+
+// The stretches that are painted park less than this many hundredths of a car more than open curb.
+fn gains_under(hundredths: Size, all_advice: [Advice]) -> Bool {
+  var needed = Fraction(hundredths, 100), bays = 0
+  for advice in all_advice {
+    layout = advice.recommended else continue
+    needed = added(needed, advice.open.mean_cars())
+    bays += layout.bays.size
+  }
+
+  needed.is_above(Fraction(bays))
+}
+
+test "whatever min-gain is, a street that's painted gains that much, and meets its share" (
+  blocks: Blocks,
+  share: Percent,
+  is_overall: Bool,
+) {
+  vans = Requirement { vehicle: van, share, is_overall }
+  street = street_of(blocks.map(block => Length(block)), Policy {
+    bay_lengths: [11, 14],
+    requirements: [vans],
+  })
+
+  for hundredths in 0..=100 by 10 {
+    all_advice = with_min_gain(street, hundredths).advise()
+    bays = all_advice.flat_map(advice => (advice.recommended?.bays else []).map(bay => Int(bay)))
+    expect bays.is_empty() or not gains_under(hundredths, all_advice)
+    expect has_share(bays, vans)
+  }
+}

@@ -12,6 +12,12 @@ spec fn is_small_gain(street: Street, advice: Advice) -> Bool {
   advice.recommended is some(layout) and gains_less(street, advice.open, layout)
 }
 
+spec fn street_gains_less(street: Street, all_advice: [Advice]) -> Bool {
+  opaque
+  gain = minus(promised_sum(street.traffic, all_advice), open_sum(all_advice, :cars))
+  street.policy.min_gain is some(min_gain) and is_more(ratio(min_gain), gain)
+}
+
 // Nothing changes but the recommendation, so the stretch keeps its tables.
 spec fn dropped(advice: Advice) -> Advice {
   Advice { ..advice, recommended: none, declined: advice.recommended }
