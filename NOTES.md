@@ -2,12 +2,7 @@
 
 ## Open questions about the spec
 
-1. What should `min-gain` do when an overall share relies on a stretch that gains too little? The
-   ticket says to leave such a stretch open, and to keep the other stretches' advice. That can leave
-   too few bays for the share (rule 5), or a street whose remaining bays park no more than open curb
-   (rule 6). The ticket names neither rule, so for now they win, and enough of those stretches stay
-   painted. The other way would be to plan the street afresh without them, which changes the advice
-   for other stretches.
+There are none.
 
 ## Rules that must always hold
 
@@ -28,10 +23,12 @@
     and before any figures are worked out.
 11. The plan's bays are exactly those recommended. Each lies inside its stretch, and none overlaps
     another.
-12. A stretch is said to gain less than `min-gain` only if its exact gain is less. Bays that
-    gain less are never recommended, unless rule 5 or 6 needs them, and no other advice changes.
-13. The report, its totals and the plan all give the same advice.
+12. A stretch or the street is said to gain less than `min-gain` only if its exact gain is less.
+    Bays that gain less are recommended only if leaving just them open too would break rule 5 or 6.
+    No other advice changes, except by rule 15, and the street is never planned afresh.
+13. The report, its totals and the plan all give the same advice and the same cars.
 14. No accepted name holds a keyword with a number after it, as README.md defines those.
+15. If anything is painted, the whole street gains at least `min-gain` over open curb.
 
 ## Other rules
 
@@ -49,6 +46,8 @@
   whose bays add least to the overall share (those that hold its vehicle, less the share of them
   all), then the one that gains least, and then the last. Any that stay painted are reported as "for
   the overall share".
+- The whole street's gain is that of the bays that are left after that. If it's too little, every
+  stretch is left open, even where the small gains that went first would have made it enough.
 - `min-gain` has no upper limit.
 - Each vehicle has its own maneuvering space, which lies inside the stretch and counts as occupied.
   A bay has to hold it too, so the comparison is like for like.

@@ -134,13 +134,22 @@ its tables, and the report says:
 
     Recommended: open curb, as 3 x 7 m + 1 x 5.5 m gains less than 0.25 cars
 
-Other stretches keep their advice, so the street may park less than it could. The totals, the counts
-of bays and the plan all follow the final advice.
+The street isn't planned afresh, so it may park less than it could, and **a stretch may be left open
+though other bays would gain enough there.** That happens with an overall share, when its bays were
+chosen to suit other stretches. The totals, the counts of bays and the plan all follow the final
+advice.
 
-**An overall share comes before `min-gain`.** Leaving every small gain open could miss the share, or
-leave bays that together park no more than open curb. Those stretches are then left open one at a
-time, starting with the ones that help the share least, until the street can't spare another. The
-rest stay painted, and the report says "for the overall share". Don't cross those off.
+**The required shares and beating open curb come before `min-gain`.** With an overall share, leaving
+every small gain open could miss the share, or leave bays that together park no more than open curb.
+Those stretches are then left open one at a time, starting with the ones that help the share least,
+until the street can't spare another. The rest stay painted, and the report says "for the overall
+share". Don't cross those off.
+
+**Last, the whole street has to gain `min-gain` too.** If the bays that are left gain less than that
+in all, compared exactly, every stretch is left open. An equal gain is enough. Each stretch that this
+leaves open keeps its tables, and says:
+
+    Recommended: open curb, as the whole street would gain less than 0.25 cars
 
 ## The painting plan
 

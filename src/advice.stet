@@ -6,7 +6,7 @@ import ./bays { Layout, Policy, Requirement, uniform_layout }
 import ./curb { Curb, Length, Span }
 import ./fraction {
   Fraction, Ratio, added_up, are_equal, common_denominator, divide_exactly, is_more, minus, plus,
-  ratio, whole,
+  ratio, sum_of, whole,
 }
 import ./mixed_bays
 import ./open_curb
@@ -21,13 +21,16 @@ pub data Street { curbs: List<Curb>, traffic: Traffic, policy: Policy }
   where policy.requirements.all(requirement => traffic.vehicles.has(requirement.vehicle))
     and policy.requirements.count(requirement => requirement.is_overall) <= 1
 
+// Why bays that were best aren't recommended: what gains less than `min-gain`.
+pub type Declined = stretch_gain(Layout) | street_gain
+
 pub type Advice {
   pub readonly curb_name: Text,
   pub readonly stretch: Span,
   pub readonly open: Outcomes,
-  pub readonly layouts: List<Layout>,     // These are the ones that were compared with open curb.
-  pub readonly recommended: Layout?,      // This is none for open curb.
-  pub readonly declined: Layout? = none,  // This was best, but it gains less than `min-gain`.
+  pub readonly layouts: List<Layout>,  // These are the ones that were compared with open curb.
+  pub readonly recommended: Layout?,   // This is none for open curb.
+  pub readonly declined: Declined? = none,
 }
   // Every option accounts for just this stretch, and for all of it.
   claim @open.length == @stretch.end - @stretch.start
@@ -290,18 +293,23 @@ pub fn Street.advise(self) -> List<Advice> {
 
   // A stretch is said to gain less than `min-gain` only if it does, and then it's left open.
   claim every advice in result {
-    if advice.declined is some(layout) {
+    if advice.declined is some(:stretch_gain(layout)) {
       advice.recommended is none and gains_less(self, advice.open, layout)
     }
   }
 
-  // Only small gains are given up. They all are, if the street can do without them.
-  claim if @advise_for_most_cars() returns best {
-    drops_only_small_gains(self, best, result) and every overall in @policy.requirements {
+  // First, only small gains are given up. They all are, if the street can do without them.
+  claim if @advise_for_most_cars() returns best and @without_small_gains(best) returns kept {
+    drops_only_small_gains(self, best, kept) and every overall in @policy.requirements {
       if overall.is_overall and keeps_street_rules(self, overall, all_dropped(self, best)) {
-        result == all_dropped(self, best)
+        kept == all_dropped(self, best)
       }
     }
+  }
+
+  // Then the rest are given up just when the whole street would gain too little.
+  claim if @advise_for_most_cars() returns best and @without_small_gains(best) returns kept {
+    result == if street_gains_less(self, kept) { all_left_open(kept) } else { kept }
   }
 
   claim if @policy.min_gain is none { result == @advise_for_most_cars() }
@@ -315,7 +323,7 @@ pub fn Street.advise(self) -> List<Advice> {
     if overall.is_overall { just_one_is_overall(@policy.requirements, overall) }
   }
 
-  @without_small_gains(most_cars)
+  @open_unless_it_gains_enough(@without_small_gains(most_cars))
 }
 
 // Returns the advice that parks the most cars, by however little.
@@ -478,6 +486,19 @@ pub fn totals(traffic: Traffic, all_advice: [Advice]) -> Totals {
   Totals { open, recommended }
 }
 
+// The whole street's average numbers of cars, which take far less work than `totals`.
+pub data TotalCars { open: Fraction, recommended: Fraction }
+
+pub fn total_cars(traffic: Traffic, all_advice: [Advice]) -> TotalCars {
+  claim are_equal(ratio(result.open), open_sum(all_advice, :cars))
+  claim are_equal(ratio(result.recommended), promised_sum(traffic, all_advice))
+
+  TotalCars {
+    open: sum_of(all_advice.map(advice => advice.open.mean_cars())),
+    recommended: sum_of(all_advice.map(advice => advice.cars_if_followed(traffic))),
+  }
+}
+
 spec fn usable_length(all_advice: [Advice]) -> Int {
   all_advice.sum(advice => advice.stretch.end - advice.stretch.start)
 }
@@ -504,6 +525,12 @@ spec fn promised_sum(traffic: Traffic, all_advice: [Advice]) -> Ratio {
 spec fn promised_cars(traffic: Traffic, advice: Advice) -> Ratio {
   chosen = advice.recommended else return mean(advice.open, :cars)
   Ratio { numerator: chosen.bays.count(bay => is_usable(traffic, bay)), denominator: 1 }
+}
+
+fn Advice.cars_if_followed(self, traffic: Traffic) -> Fraction {
+  claim ratio(result) == promised_cars(traffic, self)
+
+  if @recommended is some(layout) { Fraction(layout.cars(traffic)) } else { @open.mean_cars() }
 }
 
 fn Advice.outcomes_if_followed(self, traffic: Traffic) -> Outcomes {

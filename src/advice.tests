@@ -102,11 +102,20 @@ fn with_min_gain(street: Street, hundredths: Size) -> Street {
   Street { ..street, policy: Policy { ..street.policy, min_gain: Fraction(hundredths, 100) } }
 }
 
+// Says for each stretch what gains less than min-gain, if that's why it's left open.
+fn reasons(street: Street) -> List<Text> {
+  street.advise().map(advice => match advice.declined {
+    some(:stretch_gain(layout)) => "{layout.bays}"
+    some(:street_gain) => "street"
+    none => ""
+  })
+}
+
 test "a stretch that gains less than min-gain is left open, and the others keep their advice" {
   // Bays gain 0.05 cars on the first stretch, 0.74 on the second, and nothing on the third.
   street = with_min_gain(street_of([54, 58, 18], policy([11, 14], 20)), 25)
   expect bays_advised(street) == [[], [14, 11, 11, 11, 11], []]
-  expect street.advise().map(advice => advice.declined?.bays) == [[14, 14, 14, 11], none, none]
+  expect reasons(street) == ["[14, 14, 14, 11]", "", ""]
 }
 
 test "a gain that's exactly min-gain is enough" {
@@ -132,10 +141,24 @@ test "of stretches that help the share alike, the first that gains most stays pa
   expect bays_advised(street) == [[11, 11, 11, 11, 11], [], [14, 11], []]
 }
 
-test "a small gain stays painted if the street would park less than open curb without it" {
+test "a small gain that keeps the street ahead of open curb is left open only with the street" {
   // These gain 0.28, -0.34 and 0.16 cars, and the first needs the second's van bays.
   street = street_of([24, 46, 26], vans_overall(60, [10, 14]))
-  expect bays_advised(with_min_gain(street, 25)) == [[14, 10], [14, 14, 14], [14, 10]]
+  expect bays_advised(street) == [[14, 10], [14, 14, 14], [14, 10]]
+  expect bays_advised(with_min_gain(street, 25)) == [[], [], []]
+  expect reasons(with_min_gain(street, 25)) == ["street", "street", "street"]
+}
+
+test "a street's gain that's exactly min-gain is enough" {
+  // The first stretch gains half a car. It needs the second's van bay, which gains nothing.
+  vehicles = [traffic.Vehicle { ..family, weight: van.weight }, van]
+  street = Street {
+    ..street_of([20, 13], vans_overall(30, [10, 13])),
+    traffic: Traffic { vehicles, maneuvering_space: 1, pull_up: 100 },
+  }
+
+  expect bays_advised(with_min_gain(street, 50)) == [[10, 10], [13]]
+  expect bays_advised(with_min_gain(street, 51)) == [[], []]
 }
 
 // The rest of this file is a slow model of an overall share, which tries every choice of bays.
@@ -270,7 +293,7 @@ type Block = Int where 14 <= it <= 62
 type Blocks = List<Block> where 1 <= it.size <= 6
 type Hundredths = Int where 0 <= it <= 100
 
-test "a small gain is left open, unless that would break a rule, and nothing else changes" (
+test "small gains are left open unless that breaks a rule, then a small street, and nothing else" (
   blocks: Blocks,
   share: Percent,
   is_overall: Bool,
@@ -285,18 +308,17 @@ test "a small gain is left open, unless that would break a rule, and nothing els
   before = street.advise()
   after = with_min_gain(street, hundredths).advise()
   open_cars = before.map(advice => advice.open.mean_cars())
-  var wanted = List<List<Int>>(), advised = List<List<Int>>()
+  var wanted = List<List<Int>>(), advised = List<List<Int>>(), kept = List<Advice>()
   for at, advice in before {
     bays = (advice.recommended?.bays else []).map(bay => Int(bay))
     is_small =
       not bays.is_empty() and open_cars[at].is_above(Fraction(100 * bays.size - hundredths, 100))
-    is_declined = after[at].declined is not none
+    is_declined = after[at].declined is some(:stretch_gain(_))
     expect is_small or not is_declined
     expect after[at].layouts == advice.layouts
-    expect (after[at].recommended, after[at].declined)
-      == if is_declined { (none, advice.recommended) } else { (advice.recommended, none) }
     wanted.push(if is_small { [] } else { bays })
     advised.push(if is_declined { [] } else { bays })
+    if not is_declined { kept.push(advice) }
   }
 
   expect keeps_the_rules(advised, open_cars, vans)
@@ -305,6 +327,22 @@ test "a small gain is left open, unless that would break a rule, and nothing els
     var one_fewer = copy advised
     one_fewer[at] = wanted[at]
     expect one_fewer == advised or not keeps_the_rules(one_fewer, open_cars, vans)
+  }
+
+  is_small_street = gains_under(hundredths, kept)
+  for at, advice in before {
+    layout = advice.recommended else {
+      expect after[at].recommended is none and after[at].declined is none
+      continue
+    }
+
+    if advised[at].is_empty() {
+      expect after[at].recommended is none and after[at].declined == :stretch_gain(layout)
+    } else if is_small_street {
+      expect after[at].recommended is none and after[at].declined == :street_gain
+    } else {
+      expect after[at].recommended == layout and after[at].declined is none
+    }
   }
 }
 

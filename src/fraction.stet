@@ -67,6 +67,19 @@ pub fn common_denominator(fractions: [Fraction]) -> Nat {
   multiple
 }
 
+// `add` multiplies its denominators, so a long run of it would make them huge. This doesn't.
+pub fn sum_of(fractions: [Fraction]) -> Fraction {
+  claim are_equal(ratio(result), added_up(fractions.map(each => ratio(each))))
+
+  denominator = common_denominator(fractions)
+  var numerator = whole(0)
+  for each in fractions {
+    numerator = numerator.add(each.numerator.mul(divide_exactly(denominator, each.denominator)))
+  }
+
+  Fraction { numerator, denominator }
+}
+
 pub fn Fraction.new(numerator: Size, denominator: Size = 1) -> Fraction {
   require denominator > 0
 

@@ -4,6 +4,8 @@ test "exact text is in lowest terms" {
   expect Fraction(0, 6).exact_text() == "0"
   expect Fraction(2, 3).times(Fraction(3, 8)).exact_text() == "1/4"
   expect Fraction(2, 3).add(Fraction(5, 6)).exact_text() == "3/2"
+  expect sum_of([Fraction(2, 3), Fraction(5, 6), Fraction(1, 4)]).exact_text() == "7/4"
+  expect sum_of([]).exact_text() == "0"
 }
 
 test "rounded text has two places, and a tie goes to the even digit" {

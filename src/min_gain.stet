@@ -1,4 +1,5 @@
-// Leaves open the stretches whose bays gain less than the authority's `min-gain`.
+// Leaves open the stretches whose bays gain less than the authority's `min-gain`, and then the
+// whole street if that does.
 part of advice
 
 spec fn gains_less(street: Street, open: Outcomes, layout: Layout) -> Bool {
@@ -20,7 +21,17 @@ spec fn street_gains_less(street: Street, all_advice: [Advice]) -> Bool {
 
 // Nothing changes but the recommendation, so the stretch keeps its tables.
 spec fn dropped(advice: Advice) -> Advice {
-  Advice { ..advice, recommended: none, declined: advice.recommended }
+  layout = advice.recommended else return advice
+  Advice { ..advice, recommended: none, declined: :stretch_gain(layout) }
+}
+
+// A stretch that's open already keeps its own reason.
+spec fn all_left_open(all_advice: [Advice]) -> [Advice] {
+  all_advice.map(advice => if advice.recommended is none {
+    advice
+  } else {
+    Advice { ..advice, recommended: none, declined: :street_gain }
+  })
 }
 
 spec fn all_dropped(street: Street, best: [Advice]) -> [Advice] {
@@ -91,7 +102,30 @@ pub fn Advice.gains_too_little(self, street: Street) -> Bool {
   @open.mean_cars().add(min_gain).is_above(Fraction(layout.cars(street.traffic)))
 }
 
-fn Advice.left_open(self) -> Advice { Advice { ..self, recommended: none, declined: @recommended } }
+fn Advice.left_open(self) -> Advice {
+  layout = @recommended else return self
+  Advice { ..self, recommended: none, declined: :stretch_gain(layout) }
+}
+
+// The bays that an overall share needs can cost nearly all that the others gain.
+fn Street.open_unless_it_gains_enough(self, take all_advice: List<Advice>) -> List<Advice> {
+  claim result
+    == if street_gains_less(self, old all_advice) {
+      all_left_open(old all_advice)
+    } else {
+      old all_advice
+    }
+
+  min_gain = @policy.min_gain else return all_advice
+  cars = total_cars(@traffic, all_advice)
+  if not cars.open.add(min_gain).is_above(cars.recommended) { return all_advice }
+
+  all_advice.map(advice => if advice.recommended is none {
+    advice
+  } else {
+    Advice { ..advice, recommended: none, declined: :street_gain }
+  })
+}
 
 // Other stretches rely on some of the small gains. So this leaves them open one at a time, until
 // the street can't spare another.

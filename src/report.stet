@@ -69,8 +69,13 @@ fn recommendation(street: Street, advice: Advice, precision: Precision) -> Text 
     gains = Fraction(layout.cars(street.traffic)).is_above(advice.open.mean_cars())
     gains_enough = gains and not advice.gains_too_little(street)
     "paint {layout_name(layout)}{if gains_enough { "" } else { ", for the overall share" }}"
-  } else if advice.declined is some(layout) and street.policy.min_gain is some(min_gain) {
-    "open curb, as {layout_name(layout)} gains less than {precision.write(min_gain)} cars"
+  } else if advice.declined is some(reason) and street.policy.min_gain is some(min_gain) {
+    gains = match reason {
+      :stretch_gain(layout) => "{layout_name(layout)} gains"
+      :street_gain => "the whole street would gain"
+    }
+
+    "open curb, as {gains} less than {precision.write(min_gain)} cars"
   } else if street.policy.overall_share() is none {
     "open curb, as no layout both meets the required shares and parks more"
   } else {
