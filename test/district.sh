@@ -18,6 +18,29 @@ plan() {
   timeout 10 "$PROGRAM" --plan "$@" street > out || { echo "no plan in 10 s for $what"; exit 1; }
 }
 
-street $(times_over 300 100m) > street
-plan '300 curbs of 100 m'
-grep -qxF 'Cars: 5100.00, against 4573.75 on open curb' out
+# Plans a curb for each length after $1, which is the plan's last line. Then it tries the same curbs
+# with --exact, and with min-gain.
+district() {
+  last_line=$1
+  shift
+  street "$@" > street
+  plan "$# curbs"
+  grep -qxF "$last_line" out
+  plan "$# curbs, with --exact" --exact
+  echo 'min-gain 0.25' >> street
+  plan "$# curbs, with min-gain"
+}
+
+# The lengths may be long or short, and alike or not. The figures are those of the report's totals.
+district 'Cars: 3400.00, against 3049.17 on open curb' $(times_over 200 100m)
+district 'Cars: 5100.00, against 4573.75 on open curb' $(times_over 300 100m)
+district 'Cars: 3260.05, against 3018.42 on open curb' $(times_over 2 "$(seq 200)")
+district 'Cars: 6850.07, against 6544.50 on open curb' $(times_over 77 "$(seq 12 50)")
+
+# Or one curb may have all of the stretches.
+{
+  street 99000m
+  for house in $(seq 0 2999); do echo "driveway $((house * 33 + 29))m $((house * 33 + 33))m"; done
+} > street
+plan 'a curb with 3000 driveways'
+grep -q '^Cars: 15000.00, ' out
