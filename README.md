@@ -174,14 +174,17 @@ that counts the whole street's bays. With `--exact`, the last line's numbers are
 
 Exact fractions grow quickly, so even a stretch that's within the limit can be slow. With the
 example's vehicles on four cores, an unbroken stretch of 200 m takes half a second, 300 m takes 3 s
-and 500 m takes 45 s. Doubling a long stretch takes about 40 times as long. The totals for 50
-stretches of up to 100 m take under a second, and for 300 of them 45 s. Short vehicles cost time
+and 500 m takes 45 s. Doubling a long stretch takes about 40 times as long. The report's totals for
+50 stretches of up to 100 m take under a second, and for 300 of them 45 s. Short vehicles cost time
 too: one that takes 1.5 m makes 300 m about 25 times as slow. A run that's still working after 3 s
 says so on standard error.
 
+`--plan` needs only the street's averages, so it's quick for a district. With no overall share, 300
+stretches of 100 m, or 3,000 of up to 25 m, take under a second. One long stretch is as slow as in
+the report.
+
 With an overall share, 100 stretches of up to 60 m have taken about 2 s at worst, and 500 of them
-about 10 s, or a minute with a share of 79%. `min-gain` adds little. `--plan` works out the
-same figures as the report, so it's no quicker.
+about 10 s, or a minute with a share of 79%. `min-gain` adds little.
 
 ## What's proved, and what's only tested
 

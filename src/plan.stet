@@ -1,6 +1,6 @@
 // Writes the advice as a plan for the crew, with the position of each bay to paint.
 import printf
-import ./advice { Advice, Street, totals }
+import ./advice { Advice, Street, total_cars }
 import ./curb { Length }
 import ./report { Precision, layout_name, meters, place_name, share_line, span_name }
 import ./traffic { Traffic }
@@ -20,9 +20,9 @@ pub fn write(street: Street, all_advice: [Advice], precision: Precision) -> Text
     text.add(share_line(street.traffic, all_advice, requirement))
   }
 
-  whole = totals(street.traffic, all_advice)
-  cars = precision.write(whole.recommended.mean_cars())
-  text.add("Cars: {cars}, against {precision.write(whole.open.mean_cars())} on open curb\n")
+  whole = total_cars(street.traffic, all_advice)
+  cars = precision.write(whole.recommended)
+  text.add("Cars: {cars}, against {precision.write(whole.open)} on open curb\n")
   text
 }
 
