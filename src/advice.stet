@@ -298,18 +298,16 @@ pub fn Street.advise(self) -> List<Advice> {
     }
   }
 
-  // First, only small gains are given up. They all are, if the street can do without them.
+  // First, only small gains are given up. They all are, if the street can do without them. Then the
+  // rest are given up, just when the whole street would gain too little.
   claim if @advise_for_most_cars() returns best and @without_small_gains(best) returns kept {
-    drops_only_small_gains(self, best, kept) and every overall in @policy.requirements {
-      if overall.is_overall and keeps_street_rules(self, overall, all_dropped(self, best)) {
-        kept == all_dropped(self, best)
-      }
-    }
-  }
-
-  // Then the rest are given up just when the whole street would gain too little.
-  claim if @advise_for_most_cars() returns best and @without_small_gains(best) returns kept {
-    result == if street_gains_less(self, kept) { all_left_open(kept) } else { kept }
+    drops_only_small_gains(self, best, kept)
+      and (every overall in @policy.requirements {
+        if overall.is_overall and keeps_street_rules(self, overall, all_dropped(self, best)) {
+          kept == all_dropped(self, best)
+        }
+      })
+      and if street_gains_less(self, kept) { are_left_open(kept, result) } else { result == kept }
   }
 
   claim if @policy.min_gain is none { result == @advise_for_most_cars() }
@@ -323,7 +321,19 @@ pub fn Street.advise(self) -> List<Advice> {
     if overall.is_overall { just_one_is_overall(@policy.requirements, overall) }
   }
 
-  @open_unless_it_gains_enough(@without_small_gains(most_cars))
+  kept = @without_small_gains(most_cars)
+  prove stretches_of(kept) == @curbs.flat_map(curb => curb.stretches())
+  prove every advice in kept { fills_open_curb(self, advice) }
+  spec before = kept
+  all_advice = @open_unless_it_gains_enough(kept)
+  prove stretches_of(all_advice) == stretches_of(before)
+  prove every overall in @policy.requirements {
+    if street_gains_less(self, before) { keeps_street_rules(self, overall, all_advice) }
+  } by {
+    open_curb_keeps_the_rules(self, overall, all_advice)
+  }
+
+  all_advice
 }
 
 // Returns the advice that parks the most cars, by however little.

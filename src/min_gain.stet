@@ -26,12 +26,11 @@ spec fn dropped(advice: Advice) -> Advice {
 }
 
 // A stretch that's open already keeps its own reason.
-spec fn all_left_open(all_advice: [Advice]) -> [Advice] {
-  all_advice.map(advice => if advice.recommended is none {
-    advice
-  } else {
-    Advice { ..advice, recommended: none, declined: :street_gain }
-  })
+spec fn are_left_open(kept: [Advice], all_advice: [Advice]) -> Bool {
+  all_advice.size == kept.size and every at, advice in all_advice {
+    declined = if kept[at].recommended is none { kept[at].declined } else { Declined.street_gain }
+    advice == Advice { ..kept[at], recommended: none, declined }
+  }
 }
 
 spec fn all_dropped(street: Street, best: [Advice]) -> [Advice] {
@@ -109,15 +108,21 @@ fn Advice.left_open(self) -> Advice {
 
 // The bays that an overall share needs can cost nearly all that the others gain.
 fn Street.open_unless_it_gains_enough(self, take all_advice: List<Advice>) -> List<Advice> {
-  claim result
-    == if street_gains_less(self, old all_advice) {
-      all_left_open(old all_advice)
-    } else {
-      old all_advice
-    }
+  claim if street_gains_less(self, old all_advice) {
+    are_left_open(old all_advice, result)
+  } else {
+    result == old all_advice
+  }
 
   min_gain = @policy.min_gain else return all_advice
   cars = total_cars(@traffic, all_advice)
+  proof fraction.equal_gains_compare_alike(
+    ratio(min_gain),
+    ratio(cars.recommended),
+    ratio(cars.open),
+    promised_sum(@traffic, all_advice),
+    open_sum(all_advice, :cars),
+  )
   if not cars.open.add(min_gain).is_above(cars.recommended) { return all_advice }
 
   all_advice.map(advice => if advice.recommended is none {

@@ -43,3 +43,22 @@ pub proof fn differences_add_up(
     minus(plus(a, next_a), plus(b, next_b)),
   )
 }
+
+pub proof fn equal_gains_compare_alike(
+  minimum: Ratio,
+  cars: Ratio,
+  open: Ratio,
+  same_cars: Ratio,
+  same_open: Ratio,
+) {
+  require are_equal(cars, same_cars), are_equal(open, same_open), minimum.denominator > 0
+  claim is_more(plus(open, minimum), cars) == is_more(minimum, minus(same_cars, same_open))
+
+  equals_compare_alike(plus(open, minimum), plus(same_open, minimum), cars)
+  equals_compare_alike(cars, same_cars, plus(same_open, minimum))
+}
+
+proof fn equals_compare_alike(a: Ratio, same: Ratio, other: Ratio) {
+  require are_equal(a, same), other.denominator > 0
+  claim is_more(a, other) == is_more(same, other) and is_more(other, a) == is_more(other, same)
+}

@@ -137,3 +137,11 @@ proof fn total_without_decides(
   prove has_whole_gain(street.traffic, dropped(all_advice[at]), scale)
   total_decides(street, overall, scale, after)
 }
+
+proof fn open_curb_keeps_the_rules(street: Street, overall: Requirement, all_advice: [Advice]) {
+  claim if every advice in all_advice { advice.recommended is none } {
+    keeps_street_rules(street, overall, all_advice)
+  }
+
+  surpluses_add_up(street, overall, all_advice)
+}
