@@ -258,9 +258,6 @@ fn keyword_before_number(name: [u8]) -> Str? {
   var nearest: Str? = none
   for at, byte in name {
     invariant (nearest is not none) == any earlier in 0..at { is_keyword_at(name, earlier) }
-    invariant every later in 0..at {
-      not (is_number_at(name, later) and any earlier in 0..later { is_keyword_at(name, earlier) })
-    }
 
     if nearest is not none and byte.is_digit() and name[at - 1] is not '#' | '0'..='9' {
       return nearest

@@ -55,7 +55,6 @@ pub proof fn equal_gains_compare_alike(
   claim is_more(plus(open, minimum), cars) == is_more(minimum, minus(same_cars, same_open))
 
   equals_compare_alike(plus(open, minimum), plus(same_open, minimum), cars)
-  equals_compare_alike(cars, same_cars, plus(same_open, minimum))
 }
 
 proof fn equals_compare_alike(a: Ratio, same: Ratio, other: Ratio) {
