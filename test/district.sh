@@ -37,6 +37,15 @@ district 'Cars: 5100.00, against 4573.75 on open curb' $(times_over 300 100m)
 district 'Cars: 3260.05, against 3018.42 on open curb' $(times_over 2 "$(seq 200)")
 district 'Cars: 6850.07, against 6544.50 on open curb' $(times_over 77 "$(seq 12 50)")
 
+# Each of these gains under 2 cars, though together they would gain hundreds.
+{ street $(times_over 300 100m); echo 'min-gain 2'; } > street
+plan '300 curbs that gain too little'
+{
+  times_over 300 'Block: 0 m to 100 m: leave open'
+  echo 'Bays for van (20%): 0 of 0'
+  echo 'Cars: 4573.75, against 4573.75 on open curb'
+} | diff - out
+
 # Or one curb may have all of the stretches.
 {
   street 99000m
