@@ -24,8 +24,8 @@ There are none.
 11. The plan's bays are exactly those recommended. Each lies inside its stretch, and none overlaps
     another.
 12. A stretch or the street is said to gain less than `min-gain` only if its exact gain is less.
-    Bays that gain less are recommended only if leaving just them open too would break rule 5 or 6.
-    No other advice changes, except by rule 15, and the street is never planned afresh.
+    A stretch that gains less is painted only if leaving just that one open too would break rule 5
+    or 6. No other advice changes, except by rule 15, and the street is never planned afresh.
 13. The report, its totals and the plan all give the same advice and the same cars.
 14. No accepted name holds a keyword with a number after it, as README.md defines those.
 15. If anything is painted, the whole street gains at least `min-gain` over open curb.

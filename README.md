@@ -190,9 +190,9 @@ about 10 s, or a minute with a share of 79%. `min-gain` adds little.
 
 The proofs cover every street, but say nothing of a run that doesn't finish. They have two gaps:
 
-- **Reading and printing are only tested.** The proofs start from the street as it was read, and end
-  at the figures and advice that the report and the plan are written from. So they can't keep a bay
-  off a driveway that wasn't read.
+- **Reading and printing are only tested,** apart from two checks on what was read. The proofs start
+  from the street as it was read, and end at the figures and advice that the report and the plan are
+  written from. So they can't keep a bay off a driveway that wasn't read.
 - **The chance of each case is only tested.** A case is one way that a stretch can fill up. So
   where a rule below compares bays with open curb, or speaks of a gain, it's proved for the average
   that the program works out. That this is the true average is only tested.
@@ -223,17 +223,19 @@ Proved:
 - With an overall share, no other choice of open curb or usable bays of the chosen lengths that
   meets every share parks more on the street, unless `min-gain` has left a stretch open. Ties go by
   the order in "A share of the whole street".
-- `min-gain` changes the advice only by leaving open stretches that gain less than it, compared
-  exactly. No other stretch is marked as gaining less.
+- If anything is painted, the whole street gains at least `min-gain`.
+- `min-gain` changes the advice only by leaving open stretches that gain less than it, and then
+  every other stretch, just when the street would gain less than it. Both are compared exactly. No
+  other stretch is marked as gaining less, and one that was already open keeps its reason.
 - With no overall share, every stretch that gains less than `min-gain` is left open. With one, they
   all are if the street then still meets the share, and beats open curb or has no bays. If not, each
   that stays painted is needed: leaving just that one open as well would break one of those two
-  rules. The street as a whole may then gain less than `min-gain`.
+  rules.
 - The positions that are worked out for the plan are exactly the recommended bays, end to end from
   the start of their stretch. Each lies inside its stretch, and none overlaps another.
 - A layout's average number of cars is the number that the recommendation went by. The street's
-  average cars are the sum of the stretches', both on open curb and as recommended, and so are its
-  occupied and wasted lengths on open curb.
+  average cars are the sum of the stretches', both on open curb and as recommended, in the report's
+  totals and the plan alike. So are its occupied and wasted lengths on open curb.
 
 Only tested:
 
@@ -256,12 +258,14 @@ Only tested:
   read back. So are reports with up to three required shares, and their chances, each layout's row,
   the recommendation and the totals are checked. Reading `min-gain`, and the report's words for it,
   are checked on examples.
-- Which `#` is part of a name, with generated names and comments. So are the spaces in a name, the
-  refusal of one that starts with a unit or with meters, and which keyword a refusal names.
+- Which `#` is part of a name, with generated names and comments.
+- The spaces in a name, the refusal of one that starts with a unit or with meters, and which keyword
+  a refusal names.
 - That the refusal of a long stretch names the first one and its line, and comes before any figures
   and after any other mistake.
 - That a run doesn't panic, that a slow one warns, and that 100 stretches of up to 60 m take under
-  10 s, with the example's traffic and an overall share.
+  10 s, with the example's traffic and an overall share. With no overall share, so does the plan for
+  300 stretches of 100 m, or 3,000 of up to 29 m.
 
 Checked as it runs: dividing by a common factor leaves no remainder, a share is only required for a
 vehicle in the mix, and no more than one is overall.
