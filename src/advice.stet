@@ -21,23 +21,52 @@ pub data Street { curbs: List<Curb>, traffic: Traffic, policy: Policy }
   where policy.requirements.all(requirement => traffic.vehicles.has(requirement.vehicle))
     and policy.requirements.count(requirement => requirement.is_overall) <= 1
 
-// Why bays that were best aren't recommended: what gains less than `min-gain`.
-pub type Declined = stretch_gain(Layout) | street_gain
+// What to do with a stretch, and why.
+pub type Verdict = paint(Layout, WhyPainted) | leave_open(WhyOpen)
+
+pub type WhyPainted =
+  | own_gain       // The bays are worth painting by themselves.
+  | overall_share  // They gain too little or nothing, but the street's other bays rely on them.
+
+pub type WhyOpen =
+  | no_better_layout                                // None meets the shares and parks more.
+  | best_for_street                                 // With an overall share, the street chose it.
+  | small_gain(layout: Layout, min_gain: Fraction)  // These bays were best, but gain too little.
+  | small_street_gain(min_gain: Fraction)           // All of the street's bays gain too little.
 
 pub type Advice {
   pub readonly curb_name: Text,
   pub readonly stretch: Span,
   pub readonly open: Outcomes,
   pub readonly layouts: List<Layout>,  // These are the ones that were compared with open curb.
-  pub readonly recommended: Layout?,   // This is none for open curb.
-  pub readonly declined: Declined? = none,
+  pub readonly verdict: Verdict,
 }
   // Every option accounts for just this stretch, and for all of it.
   claim @open.length == @stretch.end - @stretch.start
   claim every layout in @layouts { layout.stretch_length == @stretch.length() }
-  claim if @recommended is some(chosen) { chosen.stretch_length == @stretch.length() }
+  claim if @verdict is :paint(chosen, _) { chosen.stretch_length == @stretch.length() }
   // What's recommended is one of the layouts that the report shows.
-  claim if @recommended is some(chosen) { @layouts.has(chosen) }
+  claim if @verdict is :paint(chosen, _) { @layouts.has(chosen) }
+
+// This is none for open curb.
+spec fn layout_of(advice: Advice) -> Layout? {
+  if advice.verdict is :paint(layout, _) { layout } else { none }
+}
+
+spec fn cites_min_gain(advice: Advice) -> Bool {
+  advice.verdict is :leave_open(:small_gain(_, _) | :small_street_gain(_))
+}
+
+// Nothing changes but the verdict, so the stretch keeps its tables.
+spec fn as_left_open(advice: Advice, reason: WhyOpen) -> Advice {
+  Advice { ..advice, verdict: :leave_open(reason) }
+}
+
+fn Advice.left_open(self, reason: WhyOpen) -> Advice {
+  claim result == as_left_open(self, reason)
+
+  Advice { ..self, verdict: :leave_open(reason) }
+}
 
 spec fn accommodates(street: Street, layout: Layout) -> Bool {
   bays.accommodates(street.traffic, street.policy, layout.bays)
@@ -47,10 +76,11 @@ spec fn exceeds(cars: Int, average: Ratio) -> Bool {
   cars * average.denominator > average.numerator
 }
 
-// Returns the layout to paint, or none for open curb, which wins a tie since it costs nothing.
-// Of two layouts that park as many cars, the earlier wins.
-fn recommend(street: Street, layouts: [Layout], open_cars: Fraction) -> Layout? {
-  claim if result is some(chosen) {
+// Open curb wins a tie, since it costs nothing. Of two layouts that park as many cars, the earlier
+// wins.
+fn recommend(street: Street, layouts: [Layout], open_cars: Fraction) -> Verdict {
+  claim result is :paint(_, :own_gain) | :leave_open(:no_better_layout)
+  claim if result is :paint(chosen, _) {
     layouts.has(chosen)
       and accommodates(street, chosen)
       and exceeds(chosen.cars(street.traffic), ratio(open_cars))
@@ -59,7 +89,7 @@ fn recommend(street: Street, layouts: [Layout], open_cars: Fraction) -> Layout? 
   // Nothing better is passed over.
   claim every other in layouts {
     if accommodates(street, other) and exceeds(other.cars(street.traffic), ratio(open_cars)) {
-      result is some(chosen) and chosen.cars(street.traffic) >= other.cars(street.traffic)
+      result is :paint(chosen, _) and chosen.cars(street.traffic) >= other.cars(street.traffic)
     }
   }
 
@@ -68,8 +98,12 @@ fn recommend(street: Street, layouts: [Layout], open_cars: Fraction) -> Layout? 
     street.policy.requirements.all(requirement => layout.meets(traffic, requirement))
   })
 
-  best = try allowed.max_by(layout => layout.cars(traffic))
-  if Fraction(best.cars(traffic)).is_above(open_cars) { best } else { none }
+  if allowed.max_by(layout => layout.cars(traffic)) is some(best)
+      and Fraction(best.cars(traffic)).is_above(open_cars) {
+    :paint(best, :own_gain)
+  } else {
+    :leave_open(:no_better_layout)
+  }
 }
 
 // The bays have lengths that the authority chose, and either all of them can be used, or none can.
@@ -139,7 +173,7 @@ fn add_uniform_layouts(edit layouts: List<Layout>, policy: Policy, length: Lengt
 }
 
 spec fn is_justified(street: Street, advice: Advice) -> Bool {
-  chosen = advice.recommended else return true
+  chosen = layout_of(advice) else return true
   mixed_bays.is_acceptable(street.traffic, street.policy, chosen.bays)
     and exceeds(chosen.cars(street.traffic), mean(advice.open, :cars))
 }
@@ -149,7 +183,7 @@ spec fn passes_over_nothing(street: Street, advice: Advice) -> Bool {
   every other in advice.layouts {
     cars = other.cars(street.traffic)
     if accommodates(street, other) and exceeds(cars, mean(advice.open, :cars)) {
-      advice.recommended is some(chosen) and chosen.cars(street.traffic) >= cars
+      layout_of(advice) is some(chosen) and chosen.cars(street.traffic) >= cars
     }
   }
 }
@@ -159,7 +193,7 @@ spec fn cannot_be_beaten(street: Street, advice: Advice) -> Bool {
   every other: List<PositiveLength> {
     cars = cars_in(street, other)
     if could_paint(street, advice.open.length, other) and exceeds(cars, mean(advice.open, :cars)) {
-      advice.recommended is some(chosen) and chosen.cars(street.traffic) >= cars
+      layout_of(advice) is some(chosen) and chosen.cars(street.traffic) >= cars
     }
   }
 }
@@ -177,7 +211,7 @@ fn advise_stretch(street: Street, curb_name: Str, stretch: Span, open: Outcomes)
   proved require open_curb.always_settles(street.traffic, open, 0)
   claim result.stretch == stretch and is_justified(street, result)
   claim passes_over_nothing(street, result) and cannot_be_beaten(street, result)
-  claim fills_open_curb(street, result) and result.declined is none
+  claim fills_open_curb(street, result) and not cites_min_gain(result)
 
   prove every scene in open.scenes {
     all_keep_clear(street.traffic, scene, open.length)
@@ -188,8 +222,8 @@ fn advise_stretch(street: Street, curb_name: Str, stretch: Span, open: Outcomes)
   }
 
   layouts = layouts_to_compare(street, stretch)
-  recommended = recommend(street, layouts, open.mean_cars())
-  Advice { curb_name, stretch, open, layouts, recommended }
+  verdict = recommend(street, layouts, open.mean_cars())
+  Advice { curb_name, stretch, open, layouts, verdict }
 }
 
 // Returns 0 if driveways leave no stretch at all.
@@ -201,7 +235,7 @@ spec fn stretches_of(all_advice: [Advice]) -> [Span] { all_advice.map(advice => 
 
 // In what follows, `choice` has the bays for each stretch, and those with none are left open.
 spec fn as_advised(all_advice: [Advice]) -> [List<PositiveLength>] {
-  all_advice.map(advice => advice.recommended?.bays else [])
+  all_advice.map(advice => layout_of(advice)?.bays else [])
 }
 
 spec fn cars_on(
@@ -264,7 +298,7 @@ spec fn is_best_plan(street: Street, overall: Requirement, all_advice: [Advice])
 
 // No paint is asked for unless the street's totals then show more cars than with none.
 spec fn is_worth_the_paint(street: Street, all_advice: [Advice]) -> Bool {
-  (every advice in all_advice { advice.recommended is none })
+  (every advice in all_advice { layout_of(advice) is none })
     or is_more(promised_sum(street.traffic, all_advice), open_sum(all_advice, :cars))
 }
 
@@ -288,26 +322,31 @@ pub fn Street.advise(self) -> List<Advice> {
 
   // If anything is painted, the whole street gains at least `min-gain`.
   claim if street_gains_less(self, result) {
-    every advice in result { advice.recommended is none }
+    every advice in result { layout_of(advice) is none }
   }
 
-  // A stretch is said to gain less than `min-gain` only if it does, and then it's left open.
+  // A stretch is said to gain less than `min-gain` only if it does.
   claim every advice in result {
-    if advice.declined is some(:stretch_gain(layout)) {
-      advice.recommended is none and gains_less(self, advice.open, layout)
+    if advice.verdict is :leave_open(:small_gain(layout, min_gain)) {
+      @policy.min_gain == min_gain and gains_less(self, advice.open, layout)
     }
   }
 
-  // First, only small gains are given up. They all are, if the street can do without them. Then the
-  // rest are given up, just when the whole street would gain too little.
+  // First, only small gains are left open. They all are, if the street can do without them. Then
+  // the rest are left open, just when the whole street would gain too little.
   claim if @advise_for_most_cars() returns best and @without_small_gains(best) returns kept {
-    drops_only_small_gains(self, best, kept)
+    opens_only_small_gains(self, best, kept)
       and (every overall in @policy.requirements {
-        if overall.is_overall and keeps_street_rules(self, overall, all_dropped(self, best)) {
-          kept == all_dropped(self, best)
+        if overall.is_overall
+            and keeps_street_rules(self, overall, with_small_gains_open(self, best)) {
+          kept == with_small_gains_open(self, best)
         }
       })
-      and if street_gains_less(self, kept) { are_left_open(kept, result) } else { result == kept }
+      and if street_gains_less(self, kept) {
+        is_street_left_open(self, kept, result)
+      } else {
+        result == kept
+      }
   }
 
   claim if @policy.min_gain is none { result == @advise_for_most_cars() }
@@ -340,7 +379,7 @@ pub fn Street.advise(self) -> List<Advice> {
 fn Street.advise_for_most_cars(self) -> List<Advice> {
   claim stretches_of(result) == @curbs.flat_map(curb => curb.stretches())
   claim every advice in result { fills_open_curb(self, advice) }
-  claim every advice in result { advice.declined is none }
+  claim every advice in result { not cites_min_gain(advice) }
   claim if every requirement in @policy.requirements { not requirement.is_overall } {
     every advice in result {
       is_justified(self, advice)
@@ -368,7 +407,7 @@ fn Street.advise_separately(self) -> List<Advice> {
   claim every advice in result { passes_over_nothing(self, advice) }
   claim every advice in result { cannot_be_beaten(self, advice) }
   claim every advice in result { fills_open_curb(self, advice) }
-  claim every advice in result { advice.declined is none }
+  claim every advice in result { not cites_min_gain(advice) }
 
   gaps = open_curb.fill_gaps(@traffic, @longest_stretch())
   var all_advice = List<Advice>()
@@ -397,7 +436,7 @@ fn Street.advise_together(self, separate: [Advice], overall: Requirement) -> Lis
   claim result.size == separate.size and every at, advice in result {
     advice.stretch == separate[at].stretch
       and advice.open == separate[at].open
-      and advice.declined == separate[at].declined
+      and not cites_min_gain(advice)
   }
 
   claim is_best_plan(self, overall, result) and is_worth_the_paint(self, result)
@@ -414,9 +453,8 @@ fn Street.advise_together(self, separate: [Advice], overall: Requirement) -> Lis
   })
 
   bay_counts = overall_share.best_bay_counts(options, overall.share)
-  together = List.filled_by(separate.size, at => {
-    separate[at].revised(@policy, layouts[at][bay_counts[at]])
-  })
+  together =
+    List.filled_by(separate.size, at => { separate[at].revised(self, layouts[at][bay_counts[at]]) })
 
   prove are_options_for(self, overall, together, layouts, options)
   prove every at, painted in as_advised(together) { painted == layouts[at][bay_counts[at]].bays }
@@ -426,25 +464,31 @@ fn Street.advise_together(self, separate: [Advice], overall: Requirement) -> Lis
 }
 
 // Recommends this layout, or open curb if it has no bays, and shows each chosen length after it.
-fn Advice.revised(self, policy: Policy, chosen: Layout) -> Advice {
+fn Advice.revised(self, street: Street, chosen: Layout) -> Advice {
   proved require chosen.stretch_length == @stretch.length()
-  claim result.stretch == @stretch and result.open == @open and result.declined == @declined
-  claim result.recommended == if chosen.bays.is_empty() { none } else { chosen }
+  claim result.stretch == @stretch and result.open == @open and not cites_min_gain(result)
+  claim layout_of(result) == if chosen.bays.is_empty() { none } else { chosen }
 
-  var layouts = List<Layout>(), recommended: Layout? = none
+  var layouts = List<Layout>(), verdict = Verdict.leave_open(:best_for_street)
   if not chosen.bays.is_empty() {
     layouts.push(chosen)
-    recommended = chosen
+    verdict = :paint(chosen, why_painted(street, @open, chosen))
   }
 
-  add_uniform_layouts(edit layouts, policy, @stretch.length())
-  Advice { ..self, layouts, recommended }
+  add_uniform_layouts(edit layouts, street.policy, @stretch.length())
+  Advice { ..self, layouts, verdict }
+}
+
+// Gives the reason for bays that were chosen for the street as a whole.
+fn why_painted(street: Street, open: Outcomes, layout: Layout) -> WhyPainted {
+  gains = Fraction(layout.cars(street.traffic)).is_above(open.mean_cars())
+  if gains and not gains_too_little(street, open, layout) { :own_gain } else { :overall_share }
 }
 
 // Returns where each recommended bay goes, measured from the start of the curb.
 pub fn Advice.bays_to_paint(self) -> List<Span> {
   // They're exactly the recommended bays, end to end from the start of the stretch.
-  claim if @recommended is some(layout) {
+  claim if @verdict is :paint(layout, _) {
     result.size == layout.bays.size and every at, span in result {
       span.start == @stretch.start + layout.bays[..at].sum()
         and span.end - span.start == layout.bays[at]
@@ -459,7 +503,7 @@ pub fn Advice.bays_to_paint(self) -> List<Span> {
     every j in 0..i { result[j].end <= result[i].start }
   }
 
-  layout = @recommended else return []
+  :paint(layout, _) = @verdict else return []
   var spans = List<Span>(), start = @stretch.start
   for bay in layout.bays {
     spans.push(Span { start, end: start + bay })
@@ -533,19 +577,19 @@ spec fn promised_sum(traffic: Traffic, all_advice: [Advice]) -> Ratio {
 
 // The number of cars that the recommendation was made on.
 spec fn promised_cars(traffic: Traffic, advice: Advice) -> Ratio {
-  chosen = advice.recommended else return mean(advice.open, :cars)
+  chosen = layout_of(advice) else return mean(advice.open, :cars)
   Ratio { numerator: chosen.bays.count(bay => is_usable(traffic, bay)), denominator: 1 }
 }
 
 fn Advice.cars_if_followed(self, traffic: Traffic) -> Fraction {
   claim ratio(result) == promised_cars(traffic, self)
 
-  if @recommended is some(layout) { Fraction(layout.cars(traffic)) } else { @open.mean_cars() }
+  if @verdict is :paint(layout, _) { Fraction(layout.cars(traffic)) } else { @open.mean_cars() }
 }
 
 fn Advice.outcomes_if_followed(self, traffic: Traffic) -> Outcomes {
   claim result.length == @stretch.length()
   claim are_equal(mean(result, :cars), promised_cars(traffic, self))
 
-  if @recommended is some(layout) { layout.fill(traffic) } else { @open }
+  if @verdict is :paint(layout, _) { layout.fill(traffic) } else { @open }
 }

@@ -10,37 +10,42 @@ fn advice_for(traffic: Traffic, policy: Policy, length: Length) -> Advice {
   Street { curbs: [Curb { name: "Elm", length }], traffic, policy }.advise()[0]
 }
 
+// Returns no bays for open curb.
+fn Advice.bays(self) -> List<PositiveLength> {
+  if @verdict is :paint(layout, _) { layout.bays } else { [] }
+}
+
 test "bays are recommended where they park more" {
-  expect advice_for(town, policy([11, 14], 20), 58).recommended?.bays == [14, 11, 11, 11, 11]
+  expect advice_for(town, policy([11, 14], 20), 58).bays() == [14, 11, 11, 11, 11]
 }
 
 test "the layout with the most bays is passed over if too few hold a van" {
   advice = advice_for(town, policy([11, 14], 20), 55)
   expect advice.layouts.map(layout => layout.bays.size) == [4, 5, 3]
-  expect advice.recommended is none
-  expect advice_for(town, policy([11, 14], 0), 55).recommended?.bays == [11, 11, 11, 11, 11]
+  expect advice.verdict is :leave_open(:no_better_layout)
+  expect advice_for(town, policy([11, 14], 0), 55).bays() == [11, 11, 11, 11, 11]
 }
 
 test "open curb wins a tie" {
   tidy = Traffic { vehicles: [family], maneuvering_space: 2, pull_up: 100 }
   eleven = Policy { bay_lengths: [11], requirements: [] }
-  expect advice_for(tidy, eleven, 110).recommended is none
-  expect advice_for(Traffic { ..tidy, pull_up: 99 }, eleven, 110).recommended?.bays.size == 10
+  expect advice_for(tidy, eleven, 110).verdict is :leave_open(:no_better_layout)
+  expect advice_for(Traffic { ..tidy, pull_up: 99 }, eleven, 110).bays().size == 10
 }
 
 test "the mix wins a tie with bays of one length, since more drivers can use it" {
   advice = advice_for(town, policy([11, 14], 0), 58)
   expect advice.layouts.map(layout => layout.cars(town)) == [5, 5, 4]
-  expect advice.recommended?.bays == [14, 11, 11, 11, 11]
+  expect advice.bays() == [14, 11, 11, 11, 11]
 }
 
 test "bays that no vehicle fits are never recommended" {
-  expect advice_for(town, policy([5], 0), 60).recommended is none
+  expect advice_for(town, policy([5], 0), 60).verdict is :leave_open(:no_better_layout)
 }
 
 test "a stretch that's too short for anything stays open" {
   advice = advice_for(town, policy([11, 14], 20), 9)
-  expect advice.layouts.is_empty() and advice.recommended is none
+  expect advice.layouts.is_empty() and advice.verdict is :leave_open(:no_better_layout)
 }
 
 test "each stretch of each curb gets its own advice" {
@@ -70,7 +75,7 @@ fn street_of(lengths: [Length], policy: Policy) -> Street {
 }
 
 fn bays_advised(street: Street) -> List<List<PositiveLength>> {
-  street.advise().map(advice => advice.recommended?.bays else [])
+  street.advise().map(advice => advice.bays())
 }
 
 fn vans_overall(share: Percent, bay_lengths: List<PositiveLength>) -> Policy {
@@ -104,10 +109,10 @@ fn with_min_gain(street: Street, hundredths: Size) -> Street {
 
 // Says for each stretch what gains less than min-gain, if that's why it's left open.
 fn reasons(street: Street) -> List<Text> {
-  street.advise().map(advice => match advice.declined {
-    some(:stretch_gain(layout)) => "{layout.bays}"
-    some(:street_gain) => "street"
-    none => ""
+  street.advise().map(advice => match advice.verdict {
+    :leave_open(:small_gain(layout, _)) => "{layout.bays}"
+    :leave_open(:small_street_gain(_)) => "street"
+    else => ""
   })
 }
 
@@ -310,15 +315,15 @@ test "small gains are left open unless that breaks a rule, then a small street, 
   open_cars = before.map(advice => advice.open.mean_cars())
   var wanted = List<List<Int>>(), advised = List<List<Int>>(), kept = List<Advice>()
   for at, advice in before {
-    bays = (advice.recommended?.bays else []).map(bay => Int(bay))
+    bays = advice.bays().map(bay => Int(bay))
     is_small =
       not bays.is_empty() and open_cars[at].is_above(Fraction(100 * bays.size - hundredths, 100))
-    is_declined = after[at].declined is some(:stretch_gain(_))
-    expect is_small or not is_declined
+    is_left_open = after[at].verdict is :leave_open(:small_gain(_, _))
+    expect is_small or not is_left_open
     expect after[at].layouts == advice.layouts
     wanted.push(if is_small { [] } else { bays })
-    advised.push(if is_declined { [] } else { bays })
-    if not is_declined { kept.push(advice) }
+    advised.push(if is_left_open { [] } else { bays })
+    if not is_left_open { kept.push(advice) }
   }
 
   expect keeps_the_rules(advised, open_cars, vans)
@@ -330,18 +335,23 @@ test "small gains are left open unless that breaks a rule, then a small street, 
   }
 
   is_small_street = gains_under(hundredths, kept)
+  min_gain = Fraction(hundredths, 100)
   for at, advice in before {
-    layout = advice.recommended else {
-      expect after[at].recommended is none and after[at].declined is none
+    :paint(layout, _) = advice.verdict else {
+      expect advice.verdict is :leave_open(:no_better_layout | :best_for_street)
+      expect after[at].verdict == advice.verdict
       continue
     }
 
     if advised[at].is_empty() {
-      expect after[at].recommended is none and after[at].declined == :stretch_gain(layout)
+      expect after[at].verdict == :leave_open(:small_gain(layout, min_gain))
     } else if is_small_street {
-      expect after[at].recommended is none and after[at].declined == :street_gain
+      expect after[at].verdict == :leave_open(:small_street_gain(min_gain))
     } else {
-      expect after[at].recommended == layout and after[at].declined is none
+      gains_enough =
+        not wanted[at].is_empty() and Fraction(layout.bays.size).is_above(open_cars[at])
+      expect after[at].verdict
+        == :paint(layout, if gains_enough { :own_gain } else { :overall_share })
     }
   }
 }
@@ -350,7 +360,7 @@ test "small gains are left open unless that breaks a rule, then a small street, 
 fn gains_under(hundredths: Size, all_advice: [Advice]) -> Bool {
   var needed = Fraction(hundredths, 100), bays = 0
   for advice in all_advice {
-    layout = advice.recommended else continue
+    :paint(layout, _) = advice.verdict else continue
     needed = added(needed, advice.open.mean_cars())
     bays += layout.bays.size
   }
@@ -371,7 +381,7 @@ test "whatever min-gain is, a street that's painted gains that much, and meets i
 
   for hundredths in 0..=100 by 10 {
     all_advice = with_min_gain(street, hundredths).advise()
-    bays = all_advice.flat_map(advice => (advice.recommended?.bays else []).map(bay => Int(bay)))
+    bays = all_advice.flat_map(advice => advice.bays().map(bay => Int(bay)))
     expect bays.is_empty() or not gains_under(hundredths, all_advice)
     expect has_share(bays, vans)
   }

@@ -14,7 +14,9 @@ pub data Requirement { vehicle: Vehicle, share: Percent, is_overall: Bool = fals
 pub data Policy {
   bay_lengths: List<PositiveLength>,
   requirements: List<Requirement>,
-  min_gain: Fraction? = none,  // A stretch's bays have to park this many more cars than open curb.
+  // The street's bays have to park at least this many more cars than open curb. So do each
+  // stretch's, unless the street needs them to meet an overall share, or to beat open curb.
+  min_gain: Fraction? = none,
 }
 
 pub fn Policy.overall_share(self) -> Requirement? {

@@ -10,7 +10,7 @@ spec fn gains_less(street: Street, open: Outcomes, layout: Layout) -> Bool {
 }
 
 spec fn is_small_gain(street: Street, advice: Advice) -> Bool {
-  advice.recommended is some(layout) and gains_less(street, advice.open, layout)
+  layout_of(advice) is some(layout) and gains_less(street, advice.open, layout)
 }
 
 spec fn street_gains_less(street: Street, all_advice: [Advice]) -> Bool {
@@ -19,27 +19,37 @@ spec fn street_gains_less(street: Street, all_advice: [Advice]) -> Bool {
   street.policy.min_gain is some(min_gain) and is_more(ratio(min_gain), gain)
 }
 
-// Nothing changes but the recommendation, so the stretch keeps its tables.
-spec fn dropped(advice: Advice) -> Advice {
-  layout = advice.recommended else return advice
-  Advice { ..advice, recommended: none, declined: :stretch_gain(layout) }
+// The stretch is left open, and its reason names the bays that it would have had.
+spec fn as_left_open_for_gain(street: Street, advice: Advice) -> Advice {
+  layout = layout_of(advice) else return advice
+  min_gain = street.policy.min_gain else return advice
+  as_left_open(advice, :small_gain(layout, min_gain))
 }
 
 // A stretch that's open already keeps its own reason.
-spec fn are_left_open(kept: [Advice], all_advice: [Advice]) -> Bool {
+spec fn is_street_left_open(street: Street, kept: [Advice], all_advice: [Advice]) -> Bool {
+  min_gain = street.policy.min_gain else return false
   all_advice.size == kept.size and every at, advice in all_advice {
-    declined = if kept[at].recommended is none { kept[at].declined } else { Declined.street_gain }
-    advice == Advice { ..kept[at], recommended: none, declined }
+    if layout_of(kept[at]) is none {
+      advice == kept[at]
+    } else {
+      advice == as_left_open(kept[at], :small_street_gain(min_gain))
+    }
   }
 }
 
-spec fn all_dropped(street: Street, best: [Advice]) -> [Advice] {
-  best.map(advice => if is_small_gain(street, advice) { dropped(advice) } else { advice })
+spec fn with_small_gains_open(street: Street, best: [Advice]) -> [Advice] {
+  best.map(advice => if is_small_gain(street, advice) {
+    as_left_open_for_gain(street, advice)
+  } else {
+    advice
+  })
 }
 
-spec fn drops_only_small_gains(street: Street, best: [Advice], all_advice: [Advice]) -> Bool {
+spec fn opens_only_small_gains(street: Street, best: [Advice], all_advice: [Advice]) -> Bool {
   all_advice.size == best.size and every at, advice in all_advice {
-    advice == best[at] or (is_small_gain(street, best[at]) and advice == dropped(best[at]))
+    advice == best[at]
+      or (is_small_gain(street, best[at]) and advice == as_left_open_for_gain(street, best[at]))
   }
 }
 
@@ -54,62 +64,75 @@ spec fn keeps_street_rules(street: Street, overall: Requirement, all_advice: [Ad
 spec fn needs_its_small_gains(street: Street, overall: Requirement, all_advice: [Advice]) -> Bool {
   every at, advice in all_advice {
     if is_small_gain(street, advice) {
-      not keeps_street_rules(street, overall, all_advice.with_item_at(at, dropped(advice)))
+      not keeps_street_rules(
+        street,
+        overall,
+        all_advice.with_item_at(at, as_left_open_for_gain(street, advice)),
+      )
     }
   }
 }
 
 fn Street.without_small_gains(self, take best: List<Advice>) -> List<Advice> {
-  claim drops_only_small_gains(self, old best, result)
+  claim opens_only_small_gains(self, old best, result)
   claim if @policy.min_gain is none { result == old best }
   claim if @policy.overall_share() is some(overall) {
     (if keeps_street_rules(self, overall, old best) { keeps_street_rules(self, overall, result) })
       and needs_its_small_gains(self, overall, result)
-      and if keeps_street_rules(self, overall, all_dropped(self, old best)) {
-        result == all_dropped(self, old best)
+      and if keeps_street_rules(self, overall, with_small_gains_open(self, old best)) {
+        result == with_small_gains_open(self, old best)
       }
   } else {
-    result == all_dropped(self, old best)
+    result == with_small_gains_open(self, old best)
   }
 
   prove if @policy.min_gain is none {
     every advice in best { not is_small_gain(self, advice) }
   }
 
-  if @policy.min_gain is none { return best }
+  min_gain = @policy.min_gain else return best
 
-  wanted =
-    best.map(advice => if advice.gains_too_little(self) { advice.left_open() } else { advice })
+  wanted = best.map(advice => if advice.has_small_gain(self) {
+    advice.left_open_for_gain(copy min_gain)
+  } else {
+    advice
+  })
+
   overall = @policy.overall_share() else return wanted
   denominator = common_denominator(best.map(advice => advice.open.mean_cars()))
   total = total_of(wanted.map(advice => advice.stake(@traffic, overall, denominator)))
-  prove wanted == all_dropped(self, best)
+  prove wanted == with_small_gains_open(self, best)
   proof total_decides(self, overall, denominator.value(), wanted)
   prove tally_of(total) == tally(@traffic, overall, denominator.value(), wanted)
   prove total.is_enough() == keeps_street_rules(self, overall, wanted)
   if total.is_enough() { return wanted }
 
-  @with_fewer_small_gains(best, overall, denominator)
+  @with_fewer_small_gains(best, overall, min_gain, denominator)
 }
 
-// The recommended bays gain less than `min-gain` over open curb.
-pub fn Advice.gains_too_little(self, street: Street) -> Bool {
-  claim result == is_small_gain(street, self)
+// These bays gain less than `min-gain` over open curb.
+fn gains_too_little(street: Street, open: Outcomes, layout: Layout) -> Bool {
+  claim result == gains_less(street, open, layout)
 
   min_gain = street.policy.min_gain else return false
-  layout = @recommended else return false
-  @open.mean_cars().add(min_gain).is_above(Fraction(layout.cars(street.traffic)))
+  open.mean_cars().add(min_gain).is_above(Fraction(layout.cars(street.traffic)))
 }
 
-fn Advice.left_open(self) -> Advice {
-  layout = @recommended else return self
-  Advice { ..self, recommended: none, declined: :stretch_gain(layout) }
+fn Advice.has_small_gain(self, street: Street) -> Bool {
+  claim result == is_small_gain(street, self)
+
+  @verdict is :paint(layout, _) and gains_too_little(street, @open, layout)
+}
+
+fn Advice.left_open_for_gain(self, min_gain: Fraction) -> Advice {
+  :paint(layout, _) = @verdict else return self
+  @left_open(:small_gain(layout, min_gain))
 }
 
 // The bays that an overall share needs can cost nearly all that the others gain.
 fn Street.open_unless_it_gains_enough(self, take all_advice: List<Advice>) -> List<Advice> {
   claim if street_gains_less(self, old all_advice) {
-    are_left_open(old all_advice, result)
+    is_street_left_open(self, old all_advice, result)
   } else {
     result == old all_advice
   }
@@ -125,10 +148,9 @@ fn Street.open_unless_it_gains_enough(self, take all_advice: List<Advice>) -> Li
   )
   if not cars.open.add(min_gain).is_above(cars.recommended) { return all_advice }
 
-  all_advice.map(advice => if advice.recommended is none {
-    advice
-  } else {
-    Advice { ..advice, recommended: none, declined: :street_gain }
+  all_advice.map(advice => match advice.verdict {
+    :paint(_, _) => advice.left_open(:small_street_gain(copy min_gain))
+    :leave_open(_) => advice
   })
 }
 
@@ -138,10 +160,11 @@ fn Street.with_fewer_small_gains(
   self,
   take all_advice: List<Advice>,
   overall: Requirement,
+  min_gain: Fraction,
   denominator: Nat,
 ) -> List<Advice> {
-  proved require denominator.value() > 0
-  claim drops_only_small_gains(self, old all_advice, result)
+  proved require @policy.min_gain == min_gain and denominator.value() > 0
+  claim opens_only_small_gains(self, old all_advice, result)
   claim if keeps_street_rules(self, overall, old all_advice) {
     keeps_street_rules(self, overall, result)
   }
@@ -154,7 +177,7 @@ fn Street.with_fewer_small_gains(
   small = @small_gains_in_order(all_advice, stakes)
   var total = total_of(stakes)
   loop {
-    invariant drops_only_small_gains(self, best, all_advice)
+    invariant opens_only_small_gains(self, best, all_advice)
     invariant every advice in all_advice { has_whole_gain(@traffic, advice, scale) }
     invariant tally_of(total) == tally(@traffic, overall, scale, all_advice)
     invariant if keeps_street_rules(self, overall, best) {
@@ -162,22 +185,26 @@ fn Street.with_fewer_small_gains(
     }
 
     at = small.first_where(each => {
-      all_advice[each].recommended is not none and total.minus(stakes[each]).is_enough()
+      all_advice[each].verdict is :paint(_, _) and total.minus(stakes[each]).is_enough()
     }) else break
 
     prove all_advice[at] == best[at]
     proof total_without_decides(self, overall, scale, all_advice, at)
     total = total.minus(stakes[at])
     prove suffices(tally_of(total))
-    spec after = all_advice.with_item_at(at, dropped(all_advice[at]))
+    spec after = all_advice.with_item_at(at, as_left_open_for_gain(self, all_advice[at]))
     prove tally_of(total) == tally(@traffic, overall, scale, after)
-    all_advice[at] = all_advice[at].left_open()
+    all_advice[at] = all_advice[at].left_open_for_gain(copy min_gain)
     prove all_advice == after
   }
 
   prove every at, advice in all_advice {
     if is_small_gain(self, advice) {
-      not keeps_street_rules(self, overall, all_advice.with_item_at(at, dropped(advice)))
+      not keeps_street_rules(
+        self,
+        overall,
+        all_advice.with_item_at(at, as_left_open_for_gain(self, advice)),
+      )
     }
   } by {
     total_without_decides(self, overall, scale, all_advice, at)
@@ -206,7 +233,7 @@ fn Street.small_gains_in_order(self, best: [Advice], stakes: [Stake]) -> List<Si
   for at, advice in reverse best {
     invariant every each in small { at <= each < best.size and is_small_gain(self, best[each]) }
 
-    if advice.gains_too_little(self) { small.push(at) }
+    if advice.has_small_gain(self) { small.push(at) }
   }
 
   small.sort_with((a, b) => stakes[a].is_less_than(stakes[b]))
@@ -226,7 +253,7 @@ fn Advice.stake(self, traffic: Traffic, overall: Requirement, denominator: Nat) 
   claim result.painted == painted_on(self) and result.surplus == surplus_on(traffic, overall, self)
   claim result.gain.value() == scaled_gain(traffic, self, denominator.value())
 
-  layout = @recommended else return Stake {}
+  :paint(layout, _) = @verdict else return Stake {}
   open = @open.mean_cars()
   open_cars = open.numerator.mul(divide_exactly(denominator, open.denominator))
   proof gain_is_whole(traffic, self, denominator.value(), open_cars.value())

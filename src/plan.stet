@@ -27,7 +27,7 @@ pub fn write(street: Street, all_advice: [Advice], precision: Precision) -> Text
 }
 
 fn instruction(advice: Advice) -> Text {
-  if advice.recommended is some(layout) { "paint {layout_name(layout)}" } else { "leave open" }
+  if advice.verdict is :paint(layout, _) { "paint {layout_name(layout)}" } else { "leave open" }
 }
 
 // Of equally long vehicles that fit the bay, this names the one that's listed first.

@@ -1,7 +1,7 @@
 // Writes the advice for people to read. Lengths are printed in meters.
 import printf
 import unicode
-import ./advice { Advice, Street, totals }
+import ./advice { Advice, Street, Verdict, totals }
 import ./bays { Layout, Requirement }
 import ./curb { Length, Span }
 import ./fraction { Fraction }
@@ -50,7 +50,7 @@ fn stretch_section(street: Street, advice: Advice, precision: Precision) -> Text
     heading("{place_name(advice)} ({meters(advice.stretch.length())} usable)"),
     distribution_table(advice.open, precision),
     comparison_table(street, advice, precision),
-    "Recommended: {recommendation(street, advice, precision)}\n",
+    "Recommended: {recommendation(advice.verdict, precision)}\n",
   ]
   parts.join("\n")
 }
@@ -64,22 +64,17 @@ pub fn span_name(span: Span) -> Text { "{meters(span.start)} to {meters(span.end
 
 fn heading(title: Str) -> Text { "== {title} ==\n" }
 
-fn recommendation(street: Street, advice: Advice, precision: Precision) -> Text {
-  if advice.recommended is some(layout) {
-    gains = Fraction(layout.cars(street.traffic)).is_above(advice.open.mean_cars())
-    gains_enough = gains and not advice.gains_too_little(street)
-    "paint {layout_name(layout)}{if gains_enough { "" } else { ", for the overall share" }}"
-  } else if advice.declined is some(reason) and street.policy.min_gain is some(min_gain) {
-    gains = match reason {
-      :stretch_gain(layout) => "{layout_name(layout)} gains"
-      :street_gain => "the whole street would gain"
-    }
-
-    "open curb, as {gains} less than {precision.write(min_gain)} cars"
-  } else if street.policy.overall_share() is none {
-    "open curb, as no layout both meets the required shares and parks more"
-  } else {
-    "open curb, in the best plan for the street"
+fn recommendation(verdict: Verdict, precision: Precision) -> Text {
+  match verdict {
+    :paint(layout, :own_gain) => "paint {layout_name(layout)}"
+    :paint(layout, :overall_share) => "paint {layout_name(layout)}, for the overall share"
+    :leave_open(:no_better_layout) =>
+      "open curb, as no layout both meets the required shares and parks more"
+    :leave_open(:best_for_street) => "open curb, in the best plan for the street"
+    :leave_open(:small_gain(layout, min_gain)) =>
+      "open curb, as {layout_name(layout)} gains less than {precision.write(min_gain)} cars"
+    :leave_open(:small_street_gain(min_gain)) =>
+      "open curb, as the whole street would gain less than {precision.write(min_gain)} cars"
   }
 }
 
@@ -149,7 +144,11 @@ fn share_title(requirement: Requirement) -> Text {
 
 // Counts the whole street's recommended bays, as in "Bays for van (20%): 1 of 5".
 pub fn share_line(traffic: Traffic, all_advice: [Advice], requirement: Requirement) -> Text {
-  painted = all_advice.filter_map(advice => advice.recommended)
+  painted = all_advice.filter_map(advice => match advice.verdict {
+    :paint(layout, _) => layout
+    :leave_open(_) => none
+  })
+
   holding = painted.sum(layout => layout.bays_holding(traffic, requirement.vehicle))
   title = printf.replace_control_chars(share_title(requirement))
   "{title}: {holding} of {painted.sum(layout => layout.bays.size)}\n"

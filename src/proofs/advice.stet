@@ -169,7 +169,7 @@ proof fn best_plan_is_worth_the_paint(
 ) {
   require is_best_plan(street, overall, all_advice)
   require every advice in all_advice {
-    if advice.recommended is some(chosen) { chosen.bays.size > 0 }
+    if layout_of(advice) is some(chosen) { chosen.bays.size > 0 }
   }
 
   claim is_worth_the_paint(street, all_advice)
@@ -188,7 +188,7 @@ proof fn best_plan_is_worth_the_paint(
     standing(street, overall, all_advice, all_open),
     standing(street, overall, all_advice, advised),
   )
-  if all_advice.find_where(advice => advice.recommended is not none) is some(at) {
+  if all_advice.find_where(advice => layout_of(advice) is not none) is some(at) {
     prove not advised[at].is_empty()
     prove standing(street, overall, all_advice, advised).painted > 0
   }

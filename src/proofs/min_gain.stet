@@ -9,11 +9,11 @@ spec fn tally_of(stake: Stake) -> Tally {
 }
 
 spec fn painted_on(advice: Advice) -> Int {
-  if advice.recommended is none { 0 } else { 1 }
+  if layout_of(advice) is none { 0 } else { 1 }
 }
 
 spec fn surplus_on(traffic: Traffic, overall: Requirement, advice: Advice) -> Int {
-  painted = advice.recommended?.bays else []
+  painted = layout_of(advice)?.bays else []
   100 * bays.holding(traffic, overall.vehicle, painted) - overall.share * painted.size
 }
 
@@ -24,7 +24,7 @@ spec fn gain_on(traffic: Traffic, advice: Advice) -> Ratio {
 spec fn scaled_gain(traffic: Traffic, advice: Advice, scale: Int) -> Int {
   opaque
   gain = gain_on(traffic, advice)
-  if advice.recommended is none { 0 } else { gain.numerator * scale / gain.denominator }
+  if layout_of(advice) is none { 0 } else { gain.numerator * scale / gain.denominator }
 }
 
 spec fn has_whole_gain(traffic: Traffic, advice: Advice, scale: Int) -> Bool {
@@ -49,7 +49,7 @@ proof fn gain_is_whole(traffic: Traffic, advice: Advice, scale: Int, scaled_open
   spec open = mean(advice.open, :cars)
   spec cars = promised_cars(traffic, advice).numerator
 
-  require advice.recommended is not none
+  require layout_of(advice) is not none
   require are_equal(Ratio { numerator: scaled_open, denominator: scale }, open)
 
   claim scaled_gain(traffic, advice, scale) == scale * cars - scaled_open
@@ -106,7 +106,7 @@ proof fn total_decides(street: Street, overall: Requirement, scale: Int, all_adv
   total = tally(street.traffic, overall, scale, all_advice)
   gains_add_up(street.traffic, scale, all_advice)
   surpluses_add_up(street, overall, all_advice)
-  prove (total.painted == 0) == every advice in all_advice { advice.recommended is none }
+  prove (total.painted == 0) == every advice in all_advice { layout_of(advice) is none }
   prove (total.gain > 0)
     == is_more(promised_sum(street.traffic, all_advice), open_sum(all_advice, :cars))
 }
@@ -119,27 +119,27 @@ proof fn total_without_decides(
   all_advice: [Advice],
   at: Int,
 ) {
-  require 0 <= at < all_advice.size
+  require 0 <= at < all_advice.size, street.policy.min_gain is not none
   require scale > 0, every advice in all_advice { has_whole_gain(street.traffic, advice, scale) }
 
   spec total = tally(street.traffic, overall, scale, all_advice)
-  spec after = all_advice.with_item_at(at, dropped(all_advice[at]))
+  spec after = all_advice.with_item_at(at, as_left_open_for_gain(street, all_advice[at]))
   claim tally(street.traffic, overall, scale, after) == Tally {
     painted: total.painted - painted_on(all_advice[at]),
     surplus: total.surplus - surplus_on(street.traffic, overall, all_advice[at]),
     gain: total.gain - scaled_gain(street.traffic, all_advice[at], scale),
   }
 
-  claim has_whole_gain(street.traffic, dropped(all_advice[at]), scale)
+  claim has_whole_gain(street.traffic, as_left_open_for_gain(street, all_advice[at]), scale)
   claim keeps_street_rules(street, overall, after)
     == suffices(tally(street.traffic, overall, scale, after))
 
-  prove has_whole_gain(street.traffic, dropped(all_advice[at]), scale)
+  prove has_whole_gain(street.traffic, as_left_open_for_gain(street, all_advice[at]), scale)
   total_decides(street, overall, scale, after)
 }
 
 proof fn open_curb_keeps_the_rules(street: Street, overall: Requirement, all_advice: [Advice]) {
-  claim if every advice in all_advice { advice.recommended is none } {
+  claim if every advice in all_advice { layout_of(advice) is none } {
     keeps_street_rules(street, overall, all_advice)
   }
 
