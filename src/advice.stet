@@ -13,7 +13,7 @@ import ./open_curb
 import ./outcomes { Outcomes, empty, mean }
 import ./overall_share { Options, Standing, meets_share, ranks_above }
 import ./parking_rules { all_keep_clear, is_full }
-import ./scenes { Measure }
+import ./totals { open_sum, promised_cars, promised_sum, total_cars }
 import ./traffic { PositiveLength, Traffic, is_usable }
 
 // All that the authority supplies. Shares are only required for vehicles that come to park.
@@ -49,7 +49,7 @@ pub type Advice {
   claim if @verdict is :paint(chosen, _) { @layouts.has(chosen) }
 
 // This is none for open curb.
-spec fn layout_of(advice: Advice) -> Layout? {
+pub spec fn layout_of(advice: Advice) -> Layout? {
   if advice.verdict is :paint(layout, _) { layout } else { none }
 }
 
@@ -483,113 +483,4 @@ fn Advice.revised(self, street: Street, chosen: Layout) -> Advice {
 fn why_painted(street: Street, open: Outcomes, layout: Layout) -> WhyPainted {
   gains = Fraction(layout.cars(street.traffic)).is_above(open.mean_cars())
   if gains and not gains_too_little(street, open, layout) { :own_gain } else { :overall_share }
-}
-
-// Returns where each recommended bay goes, measured from the start of the curb.
-pub fn Advice.bays_to_paint(self) -> List<Span> {
-  // They're exactly the recommended bays, end to end from the start of the stretch.
-  claim if @verdict is :paint(layout, _) {
-    result.size == layout.bays.size and every at, span in result {
-      span.start == @stretch.start + layout.bays[..at].sum()
-        and span.end - span.start == layout.bays[at]
-    }
-  } else {
-    result.is_empty()
-  }
-
-  // None is painted across a driveway, or over another.
-  claim every span in result { @stretch.start <= span.start and span.end <= @stretch.end }
-  claim every i in 0..result.size {
-    every j in 0..i { result[j].end <= result[i].start }
-  }
-
-  :paint(layout, _) = @verdict else return []
-  var spans = List<Span>(), start = @stretch.start
-  for bay in layout.bays {
-    spans.push(Span { start, end: start + bay })
-    start += bay
-  }
-
-  spans
-}
-
-// How the whole street ends up if it's all left open, and if the advice is followed.
-pub data Totals { open: Outcomes, recommended: Outcomes }
-
-pub fn totals(traffic: Traffic, all_advice: [Advice]) -> Totals {
-  claim result.open.length == usable_length(all_advice)
-  claim result.recommended.length == usable_length(all_advice)
-
-  // The street's averages are the sums of its stretches'.
-  claim is_sum_of_open(result.open, all_advice)
-  claim parks_as_promised(traffic, result.recommended, all_advice)
-
-  var open = empty(0), recommended = empty(0)
-  for at, advice in all_advice {
-    invariant open.length == usable_length(all_advice[..at]) and recommended.length == open.length
-    invariant is_sum_of_open(open, all_advice[..at])
-    invariant parks_as_promised(traffic, recommended, all_advice[..at])
-
-    followed = advice.outcomes_if_followed(traffic)
-    proof open_means_add_up(open, all_advice, at)
-    proof promised_cars_add_up(traffic, recommended, followed, all_advice, at)
-    open = open.beside(advice.open)
-    recommended = recommended.beside(followed)
-  }
-
-  Totals { open, recommended }
-}
-
-// The whole street's average numbers of cars, which take far less work than `totals`.
-pub data TotalCars { open: Fraction, recommended: Fraction }
-
-pub fn total_cars(traffic: Traffic, all_advice: [Advice]) -> TotalCars {
-  claim are_equal(ratio(result.open), open_sum(all_advice, :cars))
-  claim are_equal(ratio(result.recommended), promised_sum(traffic, all_advice))
-
-  TotalCars {
-    open: sum_of(all_advice.map(advice => advice.open.mean_cars())),
-    recommended: sum_of(all_advice.map(advice => advice.cars_if_followed(traffic))),
-  }
-}
-
-spec fn usable_length(all_advice: [Advice]) -> Int {
-  all_advice.sum(advice => advice.stretch.end - advice.stretch.start)
-}
-
-spec fn is_sum_of_open(whole: Outcomes, all_advice: [Advice]) -> Bool {
-  every measure: Measure {
-    are_equal(mean(whole, measure), open_sum(all_advice, measure))
-  }
-}
-
-spec fn open_sum(all_advice: [Advice], measure: Measure) -> Ratio {
-  added_up(all_advice.map(advice => mean(advice.open, measure)))
-}
-
-spec fn parks_as_promised(traffic: Traffic, whole: Outcomes, all_advice: [Advice]) -> Bool {
-  are_equal(mean(whole, :cars), promised_sum(traffic, all_advice))
-}
-
-spec fn promised_sum(traffic: Traffic, all_advice: [Advice]) -> Ratio {
-  added_up(all_advice.map(advice => promised_cars(traffic, advice)))
-}
-
-// The number of cars that the recommendation was made on.
-spec fn promised_cars(traffic: Traffic, advice: Advice) -> Ratio {
-  chosen = layout_of(advice) else return mean(advice.open, :cars)
-  Ratio { numerator: chosen.bays.count(bay => is_usable(traffic, bay)), denominator: 1 }
-}
-
-fn Advice.cars_if_followed(self, traffic: Traffic) -> Fraction {
-  claim ratio(result) == promised_cars(traffic, self)
-
-  if @verdict is :paint(layout, _) { Fraction(layout.cars(traffic)) } else { @open.mean_cars() }
-}
-
-fn Advice.outcomes_if_followed(self, traffic: Traffic) -> Outcomes {
-  claim result.length == @stretch.length()
-  claim are_equal(mean(result, :cars), promised_cars(traffic, self))
-
-  if @verdict is :paint(layout, _) { layout.fill(traffic) } else { @open }
 }

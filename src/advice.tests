@@ -1,5 +1,6 @@
 import ./bays { Requirement }
 import ./samples { family, small, town, van }
+import ./totals { totals }
 import ./traffic { Percent, PositiveLength }
 
 fn policy(bay_lengths: List<PositiveLength>, van_share: Percent) -> Policy {
