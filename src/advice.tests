@@ -1,14 +1,13 @@
 import ./bays { Requirement }
-import ./samples { family, small, town, van }
+import ./samples {
+  Hundredths, Kind, family, policy_of, small, street_of, street_with, town, van, vans_need,
+  vans_overall, with_min_gain,
+}
 import ./totals { totals }
 import ./traffic { Percent, PositiveLength }
 
-fn policy(bay_lengths: List<PositiveLength>, van_share: Percent) -> Policy {
-  Policy { bay_lengths, requirements: [Requirement { vehicle: van, share: van_share }] }
-}
-
-fn advice_for(traffic: Traffic, policy: Policy, length: Length) -> Advice {
-  Street { curbs: [Curb { name: "Elm", length }], traffic, policy }.advise()[0]
+fn advice_for(length: Length, policy: Policy, traffic: Traffic = town) -> Advice {
+  street_of([length], policy, traffic).advise()[0]
 }
 
 // Returns no bays for open curb.
@@ -17,35 +16,35 @@ fn Advice.bays(self) -> List<PositiveLength> {
 }
 
 test "bays are recommended where they park more" {
-  expect advice_for(town, policy([11, 14], 20), 58).bays() == [14, 11, 11, 11, 11]
+  expect advice_for(58, vans_need(20)).bays() == [14, 11, 11, 11, 11]
 }
 
 test "the layout with the most bays is passed over if too few hold a van" {
-  advice = advice_for(town, policy([11, 14], 20), 55)
+  advice = advice_for(55, vans_need(20))
   expect advice.layouts.map(layout => layout.bays.size) == [4, 5, 3]
   expect advice.verdict is :leave_open(:no_better_layout)
-  expect advice_for(town, policy([11, 14], 0), 55).bays() == [11, 11, 11, 11, 11]
+  expect advice_for(55, vans_need(0)).bays() == [11, 11, 11, 11, 11]
 }
 
 test "open curb wins a tie" {
   tidy = Traffic { vehicles: [family], maneuvering_space: 2, pull_up: 100 }
-  eleven = Policy { bay_lengths: [11], requirements: [] }
-  expect advice_for(tidy, eleven, 110).verdict is :leave_open(:no_better_layout)
-  expect advice_for(Traffic { ..tidy, pull_up: 99 }, eleven, 110).bays().size == 10
+  eleven = policy_of([], [11])
+  expect advice_for(110, eleven, tidy).verdict is :leave_open(:no_better_layout)
+  expect advice_for(110, eleven, Traffic { ..tidy, pull_up: 99 }).bays().size == 10
 }
 
 test "the mix wins a tie with bays of one length, since more drivers can use it" {
-  advice = advice_for(town, policy([11, 14], 0), 58)
+  advice = advice_for(58, vans_need(0))
   expect advice.layouts.map(layout => layout.cars(town)) == [5, 5, 4]
   expect advice.bays() == [14, 11, 11, 11, 11]
 }
 
 test "bays that no vehicle fits are never recommended" {
-  expect advice_for(town, policy([5], 0), 60).verdict is :leave_open(:no_better_layout)
+  expect advice_for(60, vans_need(0, [5])).verdict is :leave_open(:no_better_layout)
 }
 
 test "a stretch that's too short for anything stays open" {
-  advice = advice_for(town, policy([11, 14], 20), 9)
+  advice = advice_for(9, vans_need(20))
   expect advice.layouts.is_empty() and advice.verdict is :leave_open(:no_better_layout)
 }
 
@@ -55,7 +54,7 @@ test "each stretch of each curb gets its own advice" {
     Curb { name: "blocked", length: 8, driveways: [Span { start: 0, end: 8 }] },
     Curb { name: "south", length: 40 },
   ]
-  all_advice = Street { curbs, traffic: town, policy: policy([11, 14], 20) }.advise()
+  all_advice = street_with(curbs, vans_need(20)).advise()
   expect all_advice.map(advice => "{advice.curb_name} {advice.stretch.start} {advice.open.length}")
     == ["north 0 25", "north 35 25", "south 0 40"]
 }
@@ -63,7 +62,7 @@ test "each stretch of each curb gets its own advice" {
 test "the totals follow each stretch's own recommendation" {
   // Bays win on the stretch of 58, and open curb on the one of 55.
   curbs = [Curb { name: "Elm", length: 122, driveways: [Span { start: 58, end: 67 }] }]
-  all_advice = Street { curbs, traffic: town, policy: policy([11, 14], 20) }.advise()
+  all_advice = street_with(curbs, vans_need(20)).advise()
   whole = totals(town, all_advice)
   expect whole.open.length == 113
   expect whole.open.distribution().map(((cars, _)) => cars) == [5, 6, 7, 8, 9, 10]
@@ -71,41 +70,29 @@ test "the totals follow each stretch's own recommendation" {
     == all_advice[1].open.distribution().map(((cars, chance)) => (cars, chance.exact_text()))
 }
 
-fn street_of(lengths: [Length], policy: Policy) -> Street {
-  Street { curbs: lengths.map(length => Curb { name: "Elm", length }), traffic: town, policy }
-}
-
 fn bays_advised(street: Street) -> List<List<PositiveLength>> {
   street.advise().map(advice => advice.bays())
 }
 
-fn vans_overall(share: Percent, bay_lengths: List<PositiveLength>) -> Policy {
-  Policy { bay_lengths, requirements: [Requirement { vehicle: van, share, is_overall: true }] }
-}
-
 test "one stretch's van bay counts for another, with an overall share" {
-  expect bays_advised(street_of([58, 55], vans_overall(10, [11, 14])))
+  expect bays_advised(street_of([58, 55], vans_overall(10)))
     == [[14, 11, 11, 11, 11], [11, 11, 11, 11, 11]]
-  expect bays_advised(street_of([58, 55], vans_overall(11, [11, 14]))) == [[14, 11, 11, 11, 11], []]
+  expect bays_advised(street_of([58, 55], vans_overall(11))) == [[14, 11, 11, 11, 11], []]
 }
 
 test "an overall share of 0% still prefers bays for its vehicle" {
   expect bays_advised(street_of([35], vans_overall(0, [10, 11, 14]))) == [[14, 11, 10]]
-  expect bays_advised(street_of([35], policy([10, 11, 14], 0))) == [[11, 11, 11]]
+  expect bays_advised(street_of([35], vans_need(0, [10, 11, 14]))) == [[11, 11, 11]]
 }
 
 test "with an overall share, the recommended layout comes first, and then each length once" {
-  all_advice = street_of([58, 15, 18, 9], vans_overall(30, [11, 14])).advise()
+  all_advice = street_of([58, 15, 18, 9], vans_overall(30)).advise()
   expect all_advice.map(advice => advice.layouts.map(layout => layout.bays)) == [
     [[14, 11, 11, 11, 11], [11, 11, 11, 11, 11], [14, 14, 14, 14]],
     [[14], [11]],
     [[11], [14]],
     [],
   ]
-}
-
-fn with_min_gain(street: Street, hundredths: Size) -> Street {
-  Street { ..street, policy: Policy { ..street.policy, min_gain: Fraction(hundredths, 100) } }
 }
 
 // Says for each stretch what gains less than min-gain, if that's why it's left open.
@@ -119,7 +106,7 @@ fn reasons(street: Street) -> List<Text> {
 
 test "a stretch that gains less than min-gain is left open, and the others keep their advice" {
   // Bays gain 0.05 cars on the first stretch, 0.74 on the second, and nothing on the third.
-  street = with_min_gain(street_of([54, 58, 18], policy([11, 14], 20)), 25)
+  street = with_min_gain(street_of([54, 58, 18], vans_need(20)), 25)
   expect bays_advised(street) == [[], [14, 11, 11, 11, 11], []]
   expect reasons(street) == ["[14, 14, 14, 11]", "", ""]
 }
@@ -127,7 +114,7 @@ test "a stretch that gains less than min-gain is left open, and the others keep 
 test "a gain that's exactly min-gain is enough" {
   // Two bays park 1/4 of a car more than open curb.
   traffic = Traffic { vehicles: [family], maneuvering_space: 1, pull_up: 0 }
-  street = Street { ..street_of([25], Policy { bay_lengths: [10], requirements: [] }), traffic }
+  street = street_of([25], policy_of([], [10]), traffic)
   expect bays_advised(with_min_gain(street, 25)) == [[10, 10]]
   expect bays_advised(with_min_gain(street, 26)) == [[]]
 }
@@ -135,7 +122,7 @@ test "a gain that's exactly min-gain is enough" {
 test "a small gain stays painted if the overall share needs it, and the others don't" {
   // The last two stretches gain 0.12 and 0.08 cars, and either has the van bay that the first
   // needs.
-  street = street_of([56, 27, 41], vans_overall(10, [11, 14]))
+  street = street_of([56, 27, 41], vans_overall(10))
   five: List<PositiveLength> = [11, 11, 11, 11, 11]
   expect bays_advised(street) == [five, [14, 11], [14, 14, 11]]
   expect bays_advised(with_min_gain(street, 25)) == [five, [], [14, 14, 11]]
@@ -143,7 +130,7 @@ test "a small gain stays painted if the overall share needs it, and the others d
 }
 
 test "of stretches that help the share alike, the first that gains most stays painted" {
-  street = with_min_gain(street_of([56, 27, 26, 26], vans_overall(10, [11, 14])), 25)
+  street = with_min_gain(street_of([56, 27, 26, 26], vans_overall(10)), 25)
   expect bays_advised(street) == [[11, 11, 11, 11, 11], [], [14, 11], []]
 }
 
@@ -158,11 +145,8 @@ test "a small gain that keeps the street ahead of open curb is left open only wi
 test "a street's gain that's exactly min-gain is enough" {
   // The first stretch gains half a car. It needs the second's van bay, which gains nothing.
   vehicles = [traffic.Vehicle { ..family, weight: van.weight }, van]
-  street = Street {
-    ..street_of([20, 13], vans_overall(30, [10, 13])),
-    traffic: Traffic { vehicles, maneuvering_space: 1, pull_up: 100 },
-  }
-
+  tidy = Traffic { vehicles, maneuvering_space: 1, pull_up: 100 }
+  street = street_of([20, 13], vans_overall(30, [10, 13]), tidy)
   expect bays_advised(with_min_gain(street, 50)) == [[10, 10], [13]]
   expect bays_advised(with_min_gain(street, 51)) == [[], []]
 }
@@ -253,7 +237,6 @@ fn added(a: Fraction, b: Fraction) -> Fraction {
   }
 }
 
-type Kind = Int where 0 <= it <= 2
 type Room = Int where 8 <= it <= 48
 type Rooms = List<Room> where 1 <= it.size <= 4
 
@@ -279,7 +262,7 @@ test "an overall share gets the advice of a model that tries every choice" (
     if is_chosen { bay_lengths.push(9 + at) }
   }
 
-  street = street_of(rooms.map(room => Length(room)), Policy { bay_lengths, requirements })
+  street = street_of(rooms, Policy { bay_lengths, requirements })
   expect bays_advised(street).map(bays => bays.map(bay => Int(bay)))
     == model_advice(street, overall)
 }
@@ -297,7 +280,6 @@ fn keeps_the_rules(choice: [List<Int>], open_cars: [Fraction], overall: Requirem
 
 type Block = Int where 14 <= it <= 62
 type Blocks = List<Block> where 1 <= it.size <= 6
-type Hundredths = Int where 0 <= it <= 100
 
 test "small gains are left open unless that breaks a rule, then a small street, and nothing else" (
   blocks: Blocks,
@@ -306,11 +288,7 @@ test "small gains are left open unless that breaks a rule, then a small street, 
   hundredths: Hundredths,
 ) {
   vans = Requirement { vehicle: van, share, is_overall }
-  street = street_of(blocks.map(block => Length(block)), Policy {
-    bay_lengths: [10, 11, 14],
-    requirements: [vans],
-  })
-
+  street = street_of(blocks, policy_of([vans], [10, 11, 14]))
   before = street.advise()
   after = with_min_gain(street, hundredths).advise()
   open_cars = before.map(advice => advice.open.mean_cars())
@@ -375,11 +353,7 @@ test "whatever min-gain is, a street that's painted gains that much, and meets i
   is_overall: Bool,
 ) {
   vans = Requirement { vehicle: van, share, is_overall }
-  street = street_of(blocks.map(block => Length(block)), Policy {
-    bay_lengths: [11, 14],
-    requirements: [vans],
-  })
-
+  street = street_of(blocks, policy_of([vans]))
   for hundredths in 0..=100 by 10 {
     all_advice = with_min_gain(street, hundredths).advise()
     bays = all_advice.flat_map(advice => advice.bays().map(bay => Int(bay)))

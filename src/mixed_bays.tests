@@ -1,36 +1,28 @@
-import ./bays { Requirement }
-import ./samples { family, town, van }
+import ./samples { family, per_stretch, policy_of, town, van, vans_need }
 import ./traffic { Percent, Vehicle }
 
 fn best_bays(policy: Policy, stretch_length: Length) -> List<PositiveLength>? {
   best_layout(town, policy, stretch_length)?.bays
 }
 
-fn vans_need(share: Percent, bay_lengths: List<PositiveLength>) -> Policy {
-  Policy { bay_lengths, requirements: [Requirement { vehicle: van, share }] }
-}
-
 test "just enough bays are long" {
-  expect best_bays(vans_need(20, [11, 14]), 58) == [14, 11, 11, 11, 11]
-  expect best_bays(vans_need(21, [11, 14]), 61) == [14, 14, 11, 11, 11]
+  expect best_bays(vans_need(20), 58) == [14, 11, 11, 11, 11]
+  expect best_bays(vans_need(21), 61) == [14, 14, 11, 11, 11]
 }
 
 test "a bay is given up to meet the share" {
-  expect best_bays(vans_need(20, [11, 14]), 23) == [14]
-  expect best_bays(vans_need(0, [11, 14]), 23) == [11, 11]
+  expect best_bays(vans_need(20), 23) == [14]
+  expect best_bays(vans_need(0), 23) == [11, 11]
 }
 
 test "there's no layout if no bay that fits can hold a van" {
   expect best_bays(vans_need(20, [11, 13]), 100) is none
-  expect best_bays(vans_need(20, [11, 14]), 13) is none
+  expect best_bays(vans_need(20), 13) is none
 }
 
 test "a van's bay counts toward a shorter vehicle's share" {
-  requirements = [
-    Requirement { vehicle: family, share: 50 },
-    Requirement { vehicle: van, share: 25 },
-  ]
-  expect best_bays(Policy { bay_lengths: [14, 10, 11], requirements }, 45) == [14, 11, 10, 10]
+  policy = policy_of([per_stretch(family, 50), per_stretch(van, 25)], [14, 10, 11])
+  expect best_bays(policy, 45) == [14, 11, 10, 10]
 }
 
 test "spare curb lengthens the shortest bays first, and only where that helps" {
@@ -40,8 +32,8 @@ test "spare curb lengthens the shortest bays first, and only where that helps" {
 
 test "a kilometer is painted to its last half meter" {
   // 35 van bays and 138 others take 2,008 half meters.
-  expect best_bays(vans_need(20, [11, 14]), 2008) == List.filled(35, 14) + List.filled(138, 11)
-  expect best_bays(vans_need(20, [11, 14]), 2007)?.size == 172
+  expect best_bays(vans_need(20), 2008) == List.filled(35, 14) + List.filled(138, 11)
+  expect best_bays(vans_need(20), 2007)?.size == 172
 }
 
 type Small = Int where 1 <= it <= 7
@@ -70,12 +62,11 @@ fn meets_shares(bays: [Int], shares: FewShares) -> Bool {
 
 fn traffic_and_policy(chosen: FewBays, shares: FewShares) -> (Traffic, Policy) {
   requirements = shares.map(((length, share)) => {
-    Requirement { vehicle: Vehicle { name: "car", length, weight: 1 }, share }
+    per_stretch(Vehicle { name: "car", length, weight: 1 }, share)
   })
 
   vehicles = requirements.map(requirement => requirement.vehicle)
-  policy = Policy { bay_lengths: chosen.map(bay => PositiveLength(bay)), requirements }
-  (Traffic { vehicles, maneuvering_space: 1, pull_up: 0 }, policy)
+  (Traffic { vehicles, maneuvering_space: 1, pull_up: 0 }, policy_of(requirements, chosen))
 }
 
 test "no acceptable layout has more bays" (chosen: FewBays, shares: FewShares, room: ShortCurb) {
@@ -94,10 +85,9 @@ fn favoring_vans(policy: Policy, stretch_length: Length) -> List<List<PositiveLe
 }
 
 test "each number of bays gets as many van bays as fit" {
-  expect favoring_vans(vans_need(0, [11, 14]), 47)
-    == [[], [14], [14, 14], [14, 14, 14], [14, 11, 11, 11]]
+  expect favoring_vans(vans_need(0), 47) == [[], [14], [14, 14], [14, 14, 14], [14, 11, 11, 11]]
   expect favoring_vans(vans_need(0, [11, 13]), 26) == [[], [11], [11, 11]]
-  expect favoring_vans(vans_need(0, [11, 14]), 10) == [[]]
+  expect favoring_vans(vans_need(0), 10) == [[]]
 }
 
 test "van bays come before spare curb lengthens the others" {
@@ -106,8 +96,8 @@ test "van bays come before spare curb lengthens the others" {
 }
 
 test "van bays don't take the curb that another share needs" {
-  requirements = [Requirement { vehicle: family, share: 100 }]
-  expect favoring_vans(Policy { bay_lengths: [10, 11, 14], requirements }, 35)[3] == [11, 11, 11]
+  policy = policy_of([per_stretch(family, 100)], [10, 11, 14])
+  expect favoring_vans(policy, 35)[3] == [11, 11, 11]
 }
 
 test "no acceptable layout with as many bays has more that hold the vehicle" (

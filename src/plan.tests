@@ -1,24 +1,20 @@
-import ./bays { Policy, Requirement }
-import ./curb { Curb, Span }
-import ./fraction { Fraction }
-import ./samples { family, town, van }
-import ./traffic { Percent, PositiveLength, Vehicle }
-
-fn plan_for(curbs: List<Curb>, traffic: Traffic, requirements: List<Requirement>) -> Text {
-  street = Street { curbs, traffic, policy: Policy { bay_lengths: [11, 14], requirements } }
-  write(street, street.advise(), :rounded)
+import ./curb { Curb }
+import ./report { verdicts_in }
+import ./samples {
+  BayLengths, Hundredths, Kind, Shares, drawn_policy, family, per_stretch, policy_of, street_with,
+  town, van, vans_need, with_min_gain,
 }
+import ./traffic { Vehicle }
+
+fn plan_for(street: Street) -> Text { write(street, street.advise(), :rounded) }
 
 test "bays are measured along their own curb, and numbered through the street" {
   curbs = [
     Curb { name: "north", length: 32, driveways: [Span { start: 0, end: 7 }] },
     Curb { name: "south", length: 25 },
   ]
-  requirements = [
-    Requirement { vehicle: van, share: 20 },
-    Requirement { vehicle: family, share: 0 },
-  ]
-  expect plan_for(curbs, town, requirements) == """
+  policy = policy_of([per_stretch(van, 20), per_stretch(family, 0)])
+  expect plan_for(street_with(curbs, policy)) == """
     north: 3.5 m to 16 m: paint 1 x 7 m + 1 x 5.5 m
       bay 1: 3.5 m to 10.5 m, holds van
       bay 2: 10.5 m to 16 m, holds family
@@ -42,16 +38,18 @@ test "a bay holds the longest vehicle that can maneuver there, or the first of e
 
 test "a street that's all driveway still gets a plan" {
   blocked = Curb { name: "Yard", length: 9, driveways: [Span { start: 0, end: 9 }] }
-  expect plan_for([blocked], town, [Requirement { vehicle: van, share: 20 }])
+  expect plan_for(street_with([blocked], vans_need(20)))
     == "Bays for van (20%): 0 of 0\nCars: 0.00, against 0.00 on open curb\n"
 }
 
 test "a name can't send escapes to the terminal" {
   vehicle = Vehicle { ..van, name: "van\u{1b}[2J" }
   text = plan_for(
-    [Curb { name: "Elm\u{1b}[2J", length: 28 }],
-    Traffic { ..town, vehicles: [vehicle] },
-    [Requirement { vehicle, share: 20 }],
+    street_with(
+      [Curb { name: "Elm\u{1b}[2J", length: 28 }],
+      policy_of([per_stretch(vehicle, 20)]),
+      Traffic { ..town, vehicles: [vehicle] },
+    )
   )
   expect text.contains("holds van") and not text.contains("\u{1b}")
 }
@@ -61,11 +59,6 @@ fn half_meters(word: Str) -> Int {
   (2.0 * (word.to_float() else panic("it's a number"))).to_int() else panic("it's in range")
 }
 
-type Kind = Int where 0 <= it <= 2
-type Shares = List<(Kind, Percent)> where it.size <= 3
-type BayLength = Int where 9 <= it <= 15
-type BayLengths = List<BayLength> where it.size <= 4
-type Hundredths = Int where 0 <= it <= 100
 type Distance = Int where 1 <= it <= 70
 
 // Each curb starts with a driveway, and then has one stretch.
@@ -79,26 +72,15 @@ test "the printed bays are the report's, end to end and longest first" (
   overall_at: Kind?,
   min_gain: Hundredths?,
 ) {
-  requirements = List.filled_by(shares.size, at => {
-    (kind, share) = shares[at]
-    Requirement { vehicle: town.vehicles[kind], share, is_overall: overall_at == at }
+  laid_out = curbs.map(((driveway, usable)) => {
+    Curb { name: "Elm", length: driveway + usable, driveways: [Span { start: 0, end: driveway }] }
   })
 
-  street = Street {
-    curbs: curbs.map(((driveway, usable)) => {
-      Curb { name: "Elm", length: driveway + usable, driveways: [Span { start: 0, end: driveway }] }
-    }),
-    traffic: town,
-    policy: Policy {
-      bay_lengths: bay_lengths.map(bay => PositiveLength(bay)),
-      requirements,
-      min_gain: min_gain.map(hundredths => Fraction(hundredths, 100)),
-    },
-  }
-
+  plain = street_with(laid_out, drawn_policy(shares, bay_lengths, overall_at))
+  street = if min_gain is some(hundredths) { with_min_gain(plain, hundredths) } else { plain }
   all_advice = street.advise()
   report_text = report.write(street, all_advice, precision)
-  verdicts = report_text.lines().filter_map(line => line.strip_prefix("Recommended: "))
+  verdicts = verdicts_in(report_text)
   text = write(street, all_advice, precision)
   var lines = text.lines().reversed(), painted = List<Int>()
   for at, (driveway, usable) in curbs {
@@ -122,7 +104,7 @@ test "the printed bays are the report's, end to end and longest first" (
     painted += bays
   }
 
-  for each in requirements {
+  for each in street.policy.requirements {
     holding = painted.count(bay => bay >= each.vehicle.length + 2)
     scope = if each.is_overall { " overall" } else { "" }
     expect 100 * holding >= each.share * painted.size

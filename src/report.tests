@@ -1,16 +1,23 @@
-import ./bays { Policy }
 import ./curb { Curb }
-import ./samples { family, small, town, van }
-import ./traffic { Percent }
-
-fn street_of(curbs: List<Curb>) -> Street {
-  requirements = [Requirement { vehicle: van, share: 20 }]
-  Street { curbs, traffic: town, policy: Policy { bay_lengths: [11, 14], requirements } }
+import ./samples {
+  BayLengths, Shares, drawn_policy, family, overall, per_stretch, policy_of, small, street_of,
+  street_with, town, van, vans_need, vans_overall, with_min_gain,
 }
 
-fn report_on(curbs: List<Curb>) -> Text {
-  street = street_of(curbs)
-  write(street, street.advise(), :rounded)
+fn report_on(street: Street, precision: Precision = :rounded) -> Text {
+  write(street, street.advise(), precision)
+}
+
+pub fn verdicts_in(report: Str) -> List<Str> {
+  report.lines().filter_map(line => line.strip_prefix("Recommended: "))
+}
+
+// Returns the cells of each row of each table of averages. Two spaces or more end a cell.
+fn average_tables(report: Str) -> List<List<List<Text>>> {
+  tables = report.split_text("\n\n").filter(block => block.starts_with("On average"))
+  tables.map(block => block.lines().map(line => {
+    line.split_text("  ").filter(cell => not cell.is_blank()).map(cell => Text(cell.trim()))
+  }))
 }
 
 test "only a certainty is printed as 100%, and no chance as 0%" {
@@ -27,52 +34,36 @@ test "a bar is as long as its chance" {
 }
 
 test "a stretch that's too short for any vehicle is all wasted" {
-  expect report_on([Curb { name: "Stub", length: 9 }])
-    .contains("open curb   0.00    0.00 m  4.50 m\n")
+  expect report_on(street_of([9], vans_need(20))).contains("open curb   0.00    0.00 m  4.50 m\n")
 }
 
 test "a name can't send escapes to the terminal" {
-  expect not report_on([Curb { name: "Elm\u{1b}[2J", length: 20 }]).contains("\u{1b}")
+  curb = Curb { name: "Elm\u{1b}[2J", length: 20 }
+  expect not report_on(street_with([curb], vans_need(20))).contains("\u{1b}")
 
   vehicle = traffic.Vehicle { ..van, name: "van\u{1b}[2J" }
-  street = Street {
-    curbs: [Curb { name: "Elm", length: 20 }],
-    traffic: Traffic { ..town, vehicles: [vehicle] },
-    policy: Policy { bay_lengths: [14], requirements: [Requirement { vehicle, share: 20 }] },
-  }
-
-  expect not write(street, street.advise(), :rounded).contains("\u{1b}")
+  policy = policy_of([per_stretch(vehicle, 20)], [14])
+  street = street_of([20], policy, Traffic { ..town, vehicles: [vehicle] })
+  expect not report_on(street).contains("\u{1b}")
 }
 
 test "a street that's all driveway still gets a report" {
-  blocked = Curb { name: "Yard", length: 9, driveways: [curb.Span { start: 0, end: 9 }] }
-  expect report_on([blocked]).starts_with("== Whole street: 0 stretches (0 m usable) ==\n")
+  blocked = Curb { name: "Yard", length: 9, driveways: [Span { start: 0, end: 9 }] }
+  expect report_on(street_with([blocked], vans_need(20)))
+    .starts_with("== Whole street: 0 stretches (0 m usable) ==\n")
 }
 
 test "tiny chances share a row, unless the report is exact" {
-  street = street_of([Curb { name: "Elm", length: 160 }])
+  street = street_of([160], vans_need(20))
   open = street.advise()[0].open
   expect distribution_table(open, :rounded).contains("each of 7 to 8  <0.01%\n")
   expect distribution_table(open, :exact).lines().size == 1 + open.distribution().size
 }
 
-// Returns the cells of each row of each table of averages. Two spaces or more end a cell.
-fn average_tables(report: Str) -> List<List<List<Text>>> {
-  tables = report.split_text("\n\n").filter(block => block.starts_with("On average"))
-  tables.map(block => block.lines().map(line => {
-    line.split_text("  ").filter(cell => not cell.is_blank()).map(cell => Text(cell.trim()))
-  }))
-}
-
 test "each required share has its own column" {
-  requirements = [
-    Requirement { vehicle: family, share: 50 },
-    Requirement { vehicle: van, share: 25 },
-    Requirement { vehicle: small, share: 100 },
-  ]
-  policy = Policy { bay_lengths: [10, 11, 14], requirements }
-  street = Street { curbs: [Curb { name: "Elm", length: 45 }], traffic: town, policy }
-  rows = average_tables(write(street, street.advise(), :rounded))[0]
+  requirements = [per_stretch(family, 50), per_stretch(van, 25), per_stretch(small, 100)]
+  street = street_of([45], policy_of(requirements, [10, 11, 14]))
+  rows = average_tables(report_on(street))[0]
   expect rows.map(row => ([row[0]] + row[4..]).join(" | ")) == [
     "On average | Bays for family (50%) | Bays for van (25%) | Bays for small (100%)",
     "open curb",
@@ -84,13 +75,9 @@ test "each required share has its own column" {
 }
 
 test "an overall share keeps its place among the columns, and never has too few" {
-  requirements = [
-    Requirement { vehicle: van, share: 25, is_overall: true },
-    Requirement { vehicle: family, share: 50 },
-  ]
-  policy = Policy { bay_lengths: [10, 11, 14], requirements }
-  street = Street { curbs: [Curb { name: "Elm", length: 45 }], traffic: town, policy }
-  report = write(street, street.advise(), :rounded)
+  requirements = [overall(van, 25), per_stretch(family, 50)]
+  street = street_of([45], policy_of(requirements, [10, 11, 14]))
+  report = report_on(street)
   expect average_tables(report)[0].map(row => ([row[0]] + row[4..]).join(" | ")) == [
     "On average | Bays for van (25% overall) | Bays for family (50%)",
     "open curb",
@@ -103,40 +90,28 @@ test "an overall share keeps its place among the columns, and never has too few"
 }
 
 test "a stretch that's painted at a loss says why" {
-  requirements = [
-    Requirement { vehicle: family, share: 50 },
-    Requirement { vehicle: van, share: 25, is_overall: true },
-  ]
-  curbs = [Curb { name: "Oak", length: 43 }, Curb { name: "Elm", length: 31 }]
-  policy = Policy { bay_lengths: [10, 11, 14], requirements }
-  street = Street { curbs, traffic: town, policy }
-  report = write(street, street.advise(), :rounded)
+  requirements = [per_stretch(family, 50), overall(van, 25)]
+  street = street_of([43, 31], policy_of(requirements, [10, 11, 14]))
+  report = report_on(street)
   expect number_in(average_tables(report)[1][1][1]) > 2.0
-  expect report.lines().filter_map(line => line.strip_prefix("Recommended: "))
+  expect verdicts_in(report)
     == ["paint 3 x 5.5 m + 1 x 5 m", "paint 2 x 7 m, for the overall share"]
 }
 
-fn verdicts_in(report: Str) -> List<Str> {
-  report.lines().filter_map(line => line.strip_prefix("Recommended: "))
-}
-
 test "a stretch that gains too little says so, and keeps its tables" {
-  plain = street_of([54, 18].map(length => Curb { name: "Elm", length }))
-  street = Street { ..plain, policy: Policy { ..plain.policy, min_gain: Fraction(50, 100) } }
+  plain = street_of([54, 18], vans_need(20))
   (precision, shown) = each((Precision.rounded, "0.50"), (Precision.exact, "1/2"))
-  report = write(street, street.advise(), precision)
+  report = report_on(with_min_gain(plain, 50), precision)
   expect verdicts_in(report) == [
     "open curb, as 3 x 7 m + 1 x 5.5 m gains less than {shown} cars",
     "open curb, as no layout both meets the required shares and parks more",
   ]
-  expect average_tables(report)[..2] == average_tables(write(plain, plain.advise(), precision))[..2]
+  expect average_tables(report)[..2] == average_tables(report_on(plain, precision))[..2]
 }
 
 test "a small gain that stays painted says why" {
-  requirements = [Requirement { vehicle: van, share: 10, is_overall: true }]
-  policy = Policy { bay_lengths: [11, 14], requirements, min_gain: Fraction(25, 100) }
-  street = Street { ..street_of([56, 27, 41].map(length => Curb { name: "Elm", length })), policy }
-  report = write(street, street.advise(), :rounded)
+  street = with_min_gain(street_of([56, 27, 41], vans_overall(10)), 25)
+  report = report_on(street)
   expect verdicts_in(report) == [
     "paint 5 x 5.5 m",
     "open curb, as 1 x 7 m + 1 x 5.5 m gains less than 0.25 cars",
@@ -188,10 +163,6 @@ fn check_layout_row(row: [Text], requirements: [Requirement], length: Length) {
   })
 }
 
-type Kind = Int where 0 <= it <= 2
-type Shares = List<(Kind, Percent)> where it.size <= 3
-type BayLength = Int where 9 <= it <= 15
-type BayLengths = List<BayLength> where it.size <= 4
 type CurbLength = Int where 1 <= it <= 70
 type CurbLengths = List<CurbLength> where it.size <= 3
 
@@ -200,19 +171,11 @@ test "a reader can check the report's rows against each other" (
   bay_lengths: BayLengths,
   lengths: CurbLengths,
 ) {
-  requirements = shares.map(((kind, share)) => Requirement { vehicle: town.vehicles[kind], share })
-  street = Street {
-    curbs: lengths.map(length => Curb { name: "Elm", length }),
-    traffic: town,
-    policy: Policy {
-      bay_lengths: bay_lengths.map(bay => traffic.PositiveLength(bay)),
-      requirements,
-    },
-  }
-
-  report = write(street, street.advise(), :rounded)
+  street = street_of(lengths, drawn_policy(shares, bay_lengths))
+  requirements = street.policy.requirements
+  report = report_on(street)
   tables = average_tables(report)
-  verdicts = report.lines().filter_map(line => line.strip_prefix("Recommended: "))
+  verdicts = verdicts_in(report)
   expect tables.size == lengths.size + 1 and verdicts.size == lengths.size
 
   var followed = List<List<Text>>()
@@ -266,7 +229,7 @@ test "every chance is printed once, beside its own number of cars" (
   lengths: BlockLengths,
   precision: Precision,
 ) {
-  street = street_of(lengths.map(length => Curb { name: "Elm", length }))
+  street = street_of(lengths, vans_need(20))
   all_advice = street.advise()
   var whole = outcomes.empty(0)
   for advice in all_advice { whole = whole.beside(advice.open) }
