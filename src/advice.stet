@@ -3,7 +3,7 @@ part min_gain, proofs/advice, proofs/min_gain
 
 import big { Integer, Nat }
 import ./bays { Layout, Policy, Requirement, uniform_layout }
-import ./curb { Curb, Length, Span }
+import ./curb { Length, Span }
 import ./fraction {
   Fraction, Ratio, added_up, are_equal, common_denominator, divide_exactly, is_more, minus, plus,
   ratio, sum_of, whole,
@@ -13,13 +13,9 @@ import ./open_curb
 import ./outcomes { Outcomes, empty, mean }
 import ./overall_share { Options, Standing, meets_share, ranks_above }
 import ./parking_rules { all_keep_clear, is_full }
+import ./street { Street }
 import ./totals { open_sum, promised_cars, promised_sum, total_cars }
 import ./traffic { PositiveLength, Traffic, is_usable }
-
-// All that the authority supplies. Shares are only required for vehicles that come to park.
-pub data Street { curbs: List<Curb>, traffic: Traffic, policy: Policy }
-  where policy.requirements.all(requirement => traffic.vehicles.has(requirement.vehicle))
-    and policy.requirements.count(requirement => requirement.is_overall) <= 1
 
 // What to do with a stretch, and why.
 pub type Verdict = paint(Layout, WhyPainted) | leave_open(WhyOpen)
@@ -226,11 +222,6 @@ fn advise_stretch(street: Street, curb_name: Str, stretch: Span, open: Outcomes)
   Advice { curb_name, stretch, open, layouts, verdict }
 }
 
-// Returns 0 if driveways leave no stretch at all.
-fn Street.longest_stretch(self) -> Length {
-  @curbs.flat_map(curb => curb.stretches()).map(stretch => stretch.length()).max() else 0
-}
-
 spec fn stretches_of(all_advice: [Advice]) -> [Span] { all_advice.map(advice => advice.stretch) }
 
 // In what follows, `choice` has the bays for each stretch, and those with none are left open.
@@ -303,127 +294,129 @@ spec fn is_worth_the_paint(street: Street, all_advice: [Advice]) -> Bool {
 }
 
 // Returns advice for each stretch of each curb, in order.
-pub fn Street.advise(self) -> List<Advice> {
-  claim stretches_of(result) == @curbs.flat_map(curb => curb.stretches())
-  claim every advice in result { fills_open_curb(self, advice) }
-  claim if every requirement in @policy.requirements { not requirement.is_overall } {
+pub fn advise(street: Street) -> List<Advice> {
+  claim stretches_of(result) == street.curbs.flat_map(curb => curb.stretches())
+  claim every advice in result { fills_open_curb(street, advice) }
+  claim if every requirement in street.policy.requirements { not requirement.is_overall } {
     every advice in result {
-      is_justified(self, advice) and not is_small_gain(self, advice)
+      is_justified(street, advice) and not is_small_gain(street, advice)
     }
   }
 
-  claim every overall in @policy.requirements {
+  claim every overall in street.policy.requirements {
     if overall.is_overall {
-      suits_each_stretch(self, result, as_advised(result))
-        and keeps_street_rules(self, overall, result)
-        and needs_its_small_gains(self, overall, result)
+      suits_each_stretch(street, result, as_advised(result))
+        and keeps_street_rules(street, overall, result)
+        and needs_its_small_gains(street, overall, result)
     }
   }
 
   // If anything is painted, the whole street gains at least `min-gain`.
-  claim if street_gains_less(self, result) {
+  claim if street_gains_less(street, result) {
     every advice in result { layout_of(advice) is none }
   }
 
   // A stretch is said to gain less than `min-gain` only if it does.
   claim every advice in result {
     if advice.verdict is :leave_open(:small_gain(layout, min_gain)) {
-      @policy.min_gain == min_gain and gains_less(self, advice.open, layout)
+      street.policy.min_gain == min_gain and gains_less(street, advice.open, layout)
     }
   }
 
   // First, only small gains are left open. They all are, if the street can do without them. Then
   // the rest are left open, just when the whole street would gain too little.
-  claim if @advise_for_most_cars() returns best and @without_small_gains(best) returns kept {
-    opens_only_small_gains(self, best, kept)
-      and (every overall in @policy.requirements {
+  claim if advise_for_most_cars(street) returns best
+      and without_small_gains(street, best) returns kept {
+    opens_only_small_gains(street, best, kept)
+      and (every overall in street.policy.requirements {
         if overall.is_overall
-            and keeps_street_rules(self, overall, with_small_gains_open(self, best)) {
-          kept == with_small_gains_open(self, best)
+            and keeps_street_rules(street, overall, with_small_gains_open(street, best)) {
+          kept == with_small_gains_open(street, best)
         }
       })
-      and if street_gains_less(self, kept) {
-        is_street_left_open(self, kept, result)
+      and if street_gains_less(street, kept) {
+        is_street_left_open(street, kept, result)
       } else {
         result == kept
       }
   }
 
-  claim if @policy.min_gain is none { result == @advise_for_most_cars() }
+  claim if street.policy.min_gain is none { result == advise_for_most_cars(street) }
 
-  most_cars = @advise_for_most_cars()
-  prove every overall in @policy.requirements {
+  most_cars = advise_for_most_cars(street)
+  prove every overall in street.policy.requirements {
     if overall.is_overall {
-      @policy.overall_share() == overall and keeps_street_rules(self, overall, most_cars)
+      street.policy.overall_share() == overall and keeps_street_rules(street, overall, most_cars)
     }
   } by {
-    if overall.is_overall { just_one_is_overall(@policy.requirements, overall) }
+    if overall.is_overall { just_one_is_overall(street.policy.requirements, overall) }
   }
 
-  kept = @without_small_gains(most_cars)
-  prove stretches_of(kept) == @curbs.flat_map(curb => curb.stretches())
-  prove every advice in kept { fills_open_curb(self, advice) }
+  kept = without_small_gains(street, most_cars)
+  prove stretches_of(kept) == street.curbs.flat_map(curb => curb.stretches())
+  prove every advice in kept { fills_open_curb(street, advice) }
   spec before = kept
-  all_advice = @open_unless_it_gains_enough(kept)
+  all_advice = open_unless_it_gains_enough(street, kept)
   prove stretches_of(all_advice) == stretches_of(before)
-  prove every overall in @policy.requirements {
-    if street_gains_less(self, before) { keeps_street_rules(self, overall, all_advice) }
+  prove every overall in street.policy.requirements {
+    if street_gains_less(street, before) { keeps_street_rules(street, overall, all_advice) }
   } by {
-    open_curb_keeps_the_rules(self, overall, all_advice)
+    open_curb_keeps_the_rules(street, overall, all_advice)
   }
 
   all_advice
 }
 
 // Returns the advice that parks the most cars, by however little.
-fn Street.advise_for_most_cars(self) -> List<Advice> {
-  claim stretches_of(result) == @curbs.flat_map(curb => curb.stretches())
-  claim every advice in result { fills_open_curb(self, advice) }
+fn advise_for_most_cars(street: Street) -> List<Advice> {
+  claim stretches_of(result) == street.curbs.flat_map(curb => curb.stretches())
+  claim every advice in result { fills_open_curb(street, advice) }
   claim every advice in result { not cites_min_gain(advice) }
-  claim if every requirement in @policy.requirements { not requirement.is_overall } {
+  claim if every requirement in street.policy.requirements { not requirement.is_overall } {
     every advice in result {
-      is_justified(self, advice)
-        and passes_over_nothing(self, advice)
-        and cannot_be_beaten(self, advice)
+      is_justified(street, advice)
+        and passes_over_nothing(street, advice)
+        and cannot_be_beaten(street, advice)
     }
   }
 
-  claim every overall in @policy.requirements {
+  claim every overall in street.policy.requirements {
     if overall.is_overall {
-      is_best_plan(self, overall, result) and is_worth_the_paint(self, result)
+      is_best_plan(street, overall, result) and is_worth_the_paint(street, result)
     }
   }
 
-  separate = @advise_separately()
-  overall = @policy.overall_share() else return separate
-  proof just_one_is_overall(@policy.requirements, overall)
-  @advise_together(separate, overall)
+  separate = advise_separately(street)
+  overall = street.policy.overall_share() else return separate
+  proof just_one_is_overall(street.policy.requirements, overall)
+  advise_together(street, separate, overall)
 }
 
 // Advises each stretch by itself, which takes no account of an overall share.
-fn Street.advise_separately(self) -> List<Advice> {
-  claim stretches_of(result) == @curbs.flat_map(curb => curb.stretches())
-  claim every advice in result { is_justified(self, advice) }
-  claim every advice in result { passes_over_nothing(self, advice) }
-  claim every advice in result { cannot_be_beaten(self, advice) }
-  claim every advice in result { fills_open_curb(self, advice) }
+fn advise_separately(street: Street) -> List<Advice> {
+  claim stretches_of(result) == street.curbs.flat_map(curb => curb.stretches())
+  claim every advice in result { is_justified(street, advice) }
+  claim every advice in result { passes_over_nothing(street, advice) }
+  claim every advice in result { cannot_be_beaten(street, advice) }
+  claim every advice in result { fills_open_curb(street, advice) }
   claim every advice in result { not cites_min_gain(advice) }
 
-  gaps = open_curb.fill_gaps(@traffic, @longest_stretch())
+  gaps = open_curb.fill_gaps(street.traffic, street.longest_stretch())
   var all_advice = List<Advice>()
-  for done, curb in @curbs {
+  for done, curb in street.curbs {
     // The earlier curbs are done. These invariants only keep the proof's search short.
-    invariant stretches_of(all_advice) == @curbs[..done].flat_map(earlier => earlier.stretches())
-    invariant every advice in all_advice { is_justified(self, advice) }
+    invariant stretches_of(all_advice)
+      == street.curbs[..done].flat_map(earlier => earlier.stretches())
+    invariant every advice in all_advice { is_justified(street, advice) }
 
     stretches = curb.stretches()
     spec before = stretches_of(all_advice)
     for at, stretch in stretches {
       // So are this curb's earlier stretches.
       invariant stretches_of(all_advice) == before + stretches[..at]
-      invariant every advice in all_advice { is_justified(self, advice) }
+      invariant every advice in all_advice { is_justified(street, advice) }
 
-      all_advice.push(advise_stretch(self, curb.name, stretch, gaps[stretch.length()]))
+      all_advice.push(advise_stretch(street, curb.name, stretch, gaps[stretch.length()]))
     }
   }
 
@@ -431,35 +424,41 @@ fn Street.advise_separately(self) -> List<Advice> {
 }
 
 // Returns advice for the same stretches, with the layouts that are best for the street as a whole.
-fn Street.advise_together(self, separate: [Advice], overall: Requirement) -> List<Advice> {
-  proved require @policy.requirements.has(overall)
+fn advise_together(street: Street, separate: [Advice], overall: Requirement) -> List<Advice> {
+  proved require street.policy.requirements.has(overall)
   claim result.size == separate.size and every at, advice in result {
     advice.stretch == separate[at].stretch
       and advice.open == separate[at].open
       and not cites_min_gain(advice)
   }
 
-  claim is_best_plan(self, overall, result) and is_worth_the_paint(self, result)
+  claim is_best_plan(street, overall, result) and is_worth_the_paint(street, result)
 
   layouts = separate.map(advice => {
-    mixed_bays.layouts_favoring(@traffic, @policy, advice.stretch.length(), overall.vehicle)
+    mixed_bays.layouts_favoring(
+      street.traffic,
+      street.policy,
+      advice.stretch.length(),
+      overall.vehicle,
+    )
   })
 
   options = List.filled_by(separate.size, at => {
     Options {
       open_cars: separate[at].open.mean_cars(),
-      most_holding: layouts[at].map(layout => layout.bays_holding(@traffic, overall.vehicle)),
+      most_holding: layouts[at].map(layout => layout.bays_holding(street.traffic, overall.vehicle)),
     }
   })
 
   bay_counts = overall_share.best_bay_counts(options, overall.share)
-  together =
-    List.filled_by(separate.size, at => { separate[at].revised(self, layouts[at][bay_counts[at]]) })
+  together = List.filled_by(separate.size, at => {
+    separate[at].revised(street, layouts[at][bay_counts[at]])
+  })
 
-  prove are_options_for(self, overall, together, layouts, options)
+  prove are_options_for(street, overall, together, layouts, options)
   prove every at, painted in as_advised(together) { painted == layouts[at][bay_counts[at]].bays }
-  proof best_counts_are_the_best_plan(self, overall, together, layouts, options, bay_counts)
-  proof best_plan_is_worth_the_paint(self, overall, together)
+  proof best_counts_are_the_best_plan(street, overall, together, layouts, options, bay_counts)
+  proof best_plan_is_worth_the_paint(street, overall, together)
   together
 }
 

@@ -1,3 +1,4 @@
+import ./curb { Curb }
 import ./bays { Requirement }
 import ./samples {
   Hundredths, Kind, family, policy_of, small, street_of, street_with, town, van, vans_need,
@@ -7,7 +8,7 @@ import ./totals { totals }
 import ./traffic { Percent, PositiveLength }
 
 fn advice_for(length: Length, policy: Policy, traffic: Traffic = town) -> Advice {
-  street_of([length], policy, traffic).advise()[0]
+  advise(street_of([length], policy, traffic))[0]
 }
 
 // Returns no bays for open curb.
@@ -54,7 +55,7 @@ test "each stretch of each curb gets its own advice" {
     Curb { name: "blocked", length: 8, driveways: [Span { start: 0, end: 8 }] },
     Curb { name: "south", length: 40 },
   ]
-  all_advice = street_with(curbs, vans_need(20)).advise()
+  all_advice = advise(street_with(curbs, vans_need(20)))
   expect all_advice.map(advice => "{advice.curb_name} {advice.stretch.start} {advice.open.length}")
     == ["north 0 25", "north 35 25", "south 0 40"]
 }
@@ -62,7 +63,7 @@ test "each stretch of each curb gets its own advice" {
 test "the totals follow each stretch's own recommendation" {
   // Bays win on the stretch of 58, and open curb on the one of 55.
   curbs = [Curb { name: "Elm", length: 122, driveways: [Span { start: 58, end: 67 }] }]
-  all_advice = street_with(curbs, vans_need(20)).advise()
+  all_advice = advise(street_with(curbs, vans_need(20)))
   whole = totals(town, all_advice)
   expect whole.open.length == 113
   expect whole.open.distribution().map(((cars, _)) => cars) == [5, 6, 7, 8, 9, 10]
@@ -71,7 +72,7 @@ test "the totals follow each stretch's own recommendation" {
 }
 
 fn bays_advised(street: Street) -> List<List<PositiveLength>> {
-  street.advise().map(advice => advice.bays())
+  advise(street).map(advice => advice.bays())
 }
 
 test "one stretch's van bay counts for another, with an overall share" {
@@ -86,7 +87,7 @@ test "an overall share of 0% still prefers bays for its vehicle" {
 }
 
 test "with an overall share, the recommended layout comes first, and then each length once" {
-  all_advice = street_of([58, 15, 18, 9], vans_overall(30)).advise()
+  all_advice = advise(street_of([58, 15, 18, 9], vans_overall(30)))
   expect all_advice.map(advice => advice.layouts.map(layout => layout.bays)) == [
     [[14, 11, 11, 11, 11], [11, 11, 11, 11, 11], [14, 14, 14, 14]],
     [[14], [11]],
@@ -97,7 +98,7 @@ test "with an overall share, the recommended layout comes first, and then each l
 
 // Says for each stretch what gains less than min-gain, if that's why it's left open.
 fn reasons(street: Street) -> List<Text> {
-  street.advise().map(advice => match advice.verdict {
+  advise(street).map(advice => match advice.verdict {
     :leave_open(:small_gain(layout, _)) => "{layout.bays}"
     :leave_open(:small_street_gain(_)) => "street"
     else => ""
@@ -289,8 +290,8 @@ test "small gains are left open unless that breaks a rule, then a small street, 
 ) {
   vans = Requirement { vehicle: van, share, is_overall }
   street = street_of(blocks, policy_of([vans], [10, 11, 14]))
-  before = street.advise()
-  after = with_min_gain(street, hundredths).advise()
+  before = advise(street)
+  after = advise(with_min_gain(street, hundredths))
   open_cars = before.map(advice => advice.open.mean_cars())
   var wanted = List<List<Int>>(), advised = List<List<Int>>(), kept = List<Advice>()
   for at, advice in before {
@@ -355,7 +356,7 @@ test "whatever min-gain is, a street that's painted gains that much, and meets i
   vans = Requirement { vehicle: van, share, is_overall }
   street = street_of(blocks, policy_of([vans]))
   for hundredths in 0..=100 by 10 {
-    all_advice = with_min_gain(street, hundredths).advise()
+    all_advice = advise(with_min_gain(street, hundredths))
     bays = all_advice.flat_map(advice => advice.bays().map(bay => Int(bay)))
     expect bays.is_empty() or not gains_under(hundredths, all_advice)
     expect has_share(bays, vans)

@@ -2,6 +2,7 @@
 import cli
 import io
 import system
+import ./advice { advise }
 import ./plan
 import ./report
 import ./slow_runs { warn_if_slow }
@@ -33,7 +34,7 @@ fn main() -> u8 {
 
   precision: report.Precision = if options.exact { :exact } else { :rounded }
   output = warn_if_slow(() => {
-    all_advice = street.advise()
+    all_advice = advise(street)
     if options.plan {
       plan.write(street, all_advice, precision)
     } else {

@@ -73,41 +73,43 @@ spec fn needs_its_small_gains(street: Street, overall: Requirement, all_advice: 
   }
 }
 
-fn Street.without_small_gains(self, take best: List<Advice>) -> List<Advice> {
-  claim opens_only_small_gains(self, old best, result)
-  claim if @policy.min_gain is none { result == old best }
-  claim if @policy.overall_share() is some(overall) {
-    (if keeps_street_rules(self, overall, old best) { keeps_street_rules(self, overall, result) })
-      and needs_its_small_gains(self, overall, result)
-      and if keeps_street_rules(self, overall, with_small_gains_open(self, old best)) {
-        result == with_small_gains_open(self, old best)
+fn without_small_gains(street: Street, take best: List<Advice>) -> List<Advice> {
+  claim opens_only_small_gains(street, old best, result)
+  claim if street.policy.min_gain is none { result == old best }
+  claim if street.policy.overall_share() is some(overall) {
+    (if keeps_street_rules(street, overall, old best) {
+      keeps_street_rules(street, overall, result)
+    })
+      and needs_its_small_gains(street, overall, result)
+      and if keeps_street_rules(street, overall, with_small_gains_open(street, old best)) {
+        result == with_small_gains_open(street, old best)
       }
   } else {
-    result == with_small_gains_open(self, old best)
+    result == with_small_gains_open(street, old best)
   }
 
-  prove if @policy.min_gain is none {
-    every advice in best { not is_small_gain(self, advice) }
+  prove if street.policy.min_gain is none {
+    every advice in best { not is_small_gain(street, advice) }
   }
 
-  min_gain = @policy.min_gain else return best
+  min_gain = street.policy.min_gain else return best
 
-  wanted = best.map(advice => if advice.has_small_gain(self) {
+  wanted = best.map(advice => if advice.has_small_gain(street) {
     advice.left_open_for_gain(copy min_gain)
   } else {
     advice
   })
 
-  overall = @policy.overall_share() else return wanted
+  overall = street.policy.overall_share() else return wanted
   denominator = common_denominator(best.map(advice => advice.open.mean_cars()))
-  total = total_of(wanted.map(advice => advice.stake(@traffic, overall, denominator)))
-  prove wanted == with_small_gains_open(self, best)
-  proof total_decides(self, overall, denominator.value(), wanted)
-  prove tally_of(total) == tally(@traffic, overall, denominator.value(), wanted)
-  prove total.is_enough() == keeps_street_rules(self, overall, wanted)
+  total = total_of(wanted.map(advice => advice.stake(street.traffic, overall, denominator)))
+  prove wanted == with_small_gains_open(street, best)
+  proof total_decides(street, overall, denominator.value(), wanted)
+  prove tally_of(total) == tally(street.traffic, overall, denominator.value(), wanted)
+  prove total.is_enough() == keeps_street_rules(street, overall, wanted)
   if total.is_enough() { return wanted }
 
-  @with_fewer_small_gains(best, overall, min_gain, denominator)
+  with_fewer_small_gains(street, best, overall, min_gain, denominator)
 }
 
 // These bays gain less than `min-gain` over open curb.
@@ -130,20 +132,20 @@ fn Advice.left_open_for_gain(self, min_gain: Fraction) -> Advice {
 }
 
 // The bays that an overall share needs can cost nearly all that the others gain.
-fn Street.open_unless_it_gains_enough(self, take all_advice: List<Advice>) -> List<Advice> {
-  claim if street_gains_less(self, old all_advice) {
-    is_street_left_open(self, old all_advice, result)
+fn open_unless_it_gains_enough(street: Street, take all_advice: List<Advice>) -> List<Advice> {
+  claim if street_gains_less(street, old all_advice) {
+    is_street_left_open(street, old all_advice, result)
   } else {
     result == old all_advice
   }
 
-  min_gain = @policy.min_gain else return all_advice
-  cars = total_cars(@traffic, all_advice)
+  min_gain = street.policy.min_gain else return all_advice
+  cars = total_cars(street.traffic, all_advice)
   proof fraction.equal_gains_compare_alike(
     ratio(min_gain),
     ratio(cars.recommended),
     ratio(cars.open),
-    promised_sum(@traffic, all_advice),
+    promised_sum(street.traffic, all_advice),
     open_sum(all_advice, :cars),
   )
   if not cars.open.add(min_gain).is_above(cars.recommended) { return all_advice }
@@ -156,32 +158,32 @@ fn Street.open_unless_it_gains_enough(self, take all_advice: List<Advice>) -> Li
 
 // Other stretches rely on some of the small gains. So this leaves them open one at a time, until
 // the street can't spare another.
-fn Street.with_fewer_small_gains(
-  self,
+fn with_fewer_small_gains(
+  street: Street,
   take all_advice: List<Advice>,
   overall: Requirement,
   min_gain: Fraction,
   denominator: Nat,
 ) -> List<Advice> {
-  proved require @policy.min_gain == min_gain and denominator.value() > 0
-  claim opens_only_small_gains(self, old all_advice, result)
-  claim if keeps_street_rules(self, overall, old all_advice) {
-    keeps_street_rules(self, overall, result)
+  proved require street.policy.min_gain == min_gain and denominator.value() > 0
+  claim opens_only_small_gains(street, old all_advice, result)
+  claim if keeps_street_rules(street, overall, old all_advice) {
+    keeps_street_rules(street, overall, result)
   }
 
-  claim needs_its_small_gains(self, overall, result)
+  claim needs_its_small_gains(street, overall, result)
 
   spec best = all_advice
   spec scale = denominator.value()
-  stakes = all_advice.map(advice => advice.stake(@traffic, overall, denominator))
-  small = @small_gains_in_order(all_advice, stakes)
+  stakes = all_advice.map(advice => advice.stake(street.traffic, overall, denominator))
+  small = small_gains_in_order(street, all_advice, stakes)
   var total = total_of(stakes)
   loop {
-    invariant opens_only_small_gains(self, best, all_advice)
-    invariant every advice in all_advice { has_whole_gain(@traffic, advice, scale) }
-    invariant tally_of(total) == tally(@traffic, overall, scale, all_advice)
-    invariant if keeps_street_rules(self, overall, best) {
-      keeps_street_rules(self, overall, all_advice)
+    invariant opens_only_small_gains(street, best, all_advice)
+    invariant every advice in all_advice { has_whole_gain(street.traffic, advice, scale) }
+    invariant tally_of(total) == tally(street.traffic, overall, scale, all_advice)
+    invariant if keeps_street_rules(street, overall, best) {
+      keeps_street_rules(street, overall, all_advice)
     }
 
     at = small.first_where(each => {
@@ -189,26 +191,26 @@ fn Street.with_fewer_small_gains(
     }) else break
 
     prove all_advice[at] == best[at]
-    proof total_without_decides(self, overall, scale, all_advice, at)
+    proof total_without_decides(street, overall, scale, all_advice, at)
     total = total.minus(stakes[at])
     prove suffices(tally_of(total))
-    spec after = all_advice.with_item_at(at, as_left_open_for_gain(self, all_advice[at]))
-    prove tally_of(total) == tally(@traffic, overall, scale, after)
+    spec after = all_advice.with_item_at(at, as_left_open_for_gain(street, all_advice[at]))
+    prove tally_of(total) == tally(street.traffic, overall, scale, after)
     all_advice[at] = all_advice[at].left_open_for_gain(copy min_gain)
     prove all_advice == after
   }
 
   prove every at, advice in all_advice {
-    if is_small_gain(self, advice) {
+    if is_small_gain(street, advice) {
       not keeps_street_rules(
-        self,
+        street,
         overall,
-        all_advice.with_item_at(at, as_left_open_for_gain(self, advice)),
+        all_advice.with_item_at(at, as_left_open_for_gain(street, advice)),
       )
     }
   } by {
-    total_without_decides(self, overall, scale, all_advice, at)
-    if is_small_gain(self, advice) {
+    total_without_decides(street, overall, scale, all_advice, at)
+    if is_small_gain(street, advice) {
       prove advice == best[at]
       prove small.has(at)
       prove not suffices(Tally {
@@ -223,17 +225,17 @@ fn Street.with_fewer_small_gains(
 }
 
 // Returns their positions, from the least stake to the greatest, and of equals the last one first.
-fn Street.small_gains_in_order(self, best: [Advice], stakes: [Stake]) -> List<Size> {
-  claim every at in result { at < best.size and is_small_gain(self, best[at]) }
+fn small_gains_in_order(street: Street, best: [Advice], stakes: [Stake]) -> List<Size> {
+  claim every at in result { at < best.size and is_small_gain(street, best[at]) }
   claim every at, advice in best {
-    if is_small_gain(self, advice) { result.has(at) }
+    if is_small_gain(street, advice) { result.has(at) }
   }
 
   var small = List<Size>()
   for at, advice in reverse best {
-    invariant every each in small { at <= each < best.size and is_small_gain(self, best[each]) }
+    invariant every each in small { at <= each < best.size and is_small_gain(street, best[each]) }
 
-    if advice.has_small_gain(self) { small.push(at) }
+    if advice.has_small_gain(street) { small.push(at) }
   }
 
   small.sort_with((a, b) => stakes[a].is_less_than(stakes[b]))

@@ -1,8 +1,9 @@
 // Writes the advice as a plan for the crew, with the position of each bay to paint.
 import printf
-import ./advice { Advice, Street }
+import ./advice { Advice }
 import ./curb { Length, Span }
 import ./report { Precision, layout_name, meters, place_name, share_line, span_name }
+import ./street { Street }
 import ./totals { total_cars }
 import ./traffic { Traffic }
 

@@ -1,3 +1,4 @@
+import ./advice { advise }
 import ./curb { Curb }
 import ./report { verdicts_in }
 import ./samples {
@@ -6,7 +7,7 @@ import ./samples {
 }
 import ./traffic { Vehicle }
 
-fn plan_for(street: Street) -> Text { write(street, street.advise(), :rounded) }
+fn plan_for(street: Street) -> Text { write(street, advise(street), :rounded) }
 
 test "bays are measured along their own curb, and numbered through the street" {
   curbs = [
@@ -78,7 +79,7 @@ test "the printed bays are the report's, end to end and longest first" (
 
   plain = street_with(laid_out, drawn_policy(shares, bay_lengths, overall_at))
   street = if min_gain is some(hundredths) { with_min_gain(plain, hundredths) } else { plain }
-  all_advice = street.advise()
+  all_advice = advise(street)
   report_text = report.write(street, all_advice, precision)
   verdicts = verdicts_in(report_text)
   text = write(street, all_advice, precision)

@@ -1,11 +1,12 @@
 // Writes the advice for people to read. Lengths are printed in meters.
 import printf
 import unicode
-import ./advice { Advice, Street, Verdict }
+import ./advice { Advice, Verdict }
 import ./bays { Layout, Requirement }
 import ./curb { Length, Span }
 import ./fraction { Fraction }
 import ./outcomes { Outcomes }
+import ./street { Street }
 import ./totals { totals }
 import ./traffic { Traffic }
 

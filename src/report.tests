@@ -1,3 +1,4 @@
+import ./advice { advise }
 import ./curb { Curb }
 import ./samples {
   BayLengths, Shares, drawn_policy, family, overall, per_stretch, policy_of, small, street_of,
@@ -5,7 +6,7 @@ import ./samples {
 }
 
 fn report_on(street: Street, precision: Precision = :rounded) -> Text {
-  write(street, street.advise(), precision)
+  write(street, advise(street), precision)
 }
 
 pub fn verdicts_in(report: Str) -> List<Str> {
@@ -55,7 +56,7 @@ test "a street that's all driveway still gets a report" {
 
 test "tiny chances share a row, unless the report is exact" {
   street = street_of([160], vans_need(20))
-  open = street.advise()[0].open
+  open = advise(street)[0].open
   expect distribution_table(open, :rounded).contains("each of 7 to 8  <0.01%\n")
   expect distribution_table(open, :exact).lines().size == 1 + open.distribution().size
 }
@@ -230,7 +231,7 @@ test "every chance is printed once, beside its own number of cars" (
   precision: Precision,
 ) {
   street = street_of(lengths, vans_need(20))
-  all_advice = street.advise()
+  all_advice = advise(street)
   var whole = outcomes.empty(0)
   for advice in all_advice { whole = whole.beside(advice.open) }
 

@@ -1,8 +1,8 @@
 // Sample traffic, policies and streets that several modules' tests share.
-import ./advice { Street }
 import ./bays { Policy, Requirement }
 import ./curb { Curb }
 import ./fraction { Fraction }
+import ./street { Street }
 import ./traffic { Percent, PositiveLength, Traffic, Vehicle }
 
 // With maneuvering space, these take 10, 11 and 14 half meters.

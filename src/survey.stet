@@ -2,12 +2,12 @@
 import big { Nat }
 import system
 import unicode
-import ./advice { Street }
 import ./bays { Policy, Requirement }
 import ./curb { Curb, Length, Span }
 import ./fraction { Fraction, whole }
 import ./outcomes { Weight }
 import ./report
+import ./street { Street }
 import ./traffic { Percent, PositiveLength, Traffic, Vehicle }
 
 const punctuation = ascii_set(".,:;()")
