@@ -2,10 +2,10 @@
 import cli
 import io
 import system
-import ./advice { advise }
 import ./plan
 import ./report
 import ./slow_runs { warn_if_slow }
+import ./street_advice { advise }
 import ./survey
 
 // Compares open curb with painted bays, for each stretch of a street.

@@ -1,19 +1,26 @@
 // Leaves open the stretches whose bays gain less than the authority's `min-gain`, and then the
 // whole street if that does.
-part of advice
+part proofs/min_gain
 
-spec fn gains_less(street: Street, open: Outcomes, layout: Layout) -> Bool {
-  opaque
-  cars = Ratio { numerator: cars_in(street, layout.bays), denominator: 1 }
-  street.policy.min_gain is some(min_gain)
-    and is_more(ratio(min_gain), minus(cars, mean(open, :cars)))
+import big { Integer, Nat }
+import ./advice { Advice, as_left_open, gains_less, gains_too_little, layout_of }
+import ./bays { Requirement }
+import ./fraction {
+  Fraction, Ratio, are_equal, common_denominator, divide_exactly, is_more, minus, plus, ratio,
+  whole,
 }
+import ./joint_advice { as_advised, is_worth_the_paint, standing }
+import ./outcomes { mean }
+import ./overall_share { meets_share }
+import ./street { Street }
+import ./totals { open_sum, promised_cars, promised_sum, total_cars }
+import ./traffic { Traffic }
 
-spec fn is_small_gain(street: Street, advice: Advice) -> Bool {
+pub spec fn is_small_gain(street: Street, advice: Advice) -> Bool {
   layout_of(advice) is some(layout) and gains_less(street, advice.open, layout)
 }
 
-spec fn street_gains_less(street: Street, all_advice: [Advice]) -> Bool {
+pub spec fn street_gains_less(street: Street, all_advice: [Advice]) -> Bool {
   opaque
   gain = minus(promised_sum(street.traffic, all_advice), open_sum(all_advice, :cars))
   street.policy.min_gain is some(min_gain) and is_more(ratio(min_gain), gain)
@@ -27,7 +34,7 @@ spec fn as_left_open_for_gain(street: Street, advice: Advice) -> Advice {
 }
 
 // A stretch that's open already keeps its own reason.
-spec fn is_street_left_open(street: Street, kept: [Advice], all_advice: [Advice]) -> Bool {
+pub spec fn is_street_left_open(street: Street, kept: [Advice], all_advice: [Advice]) -> Bool {
   min_gain = street.policy.min_gain else return false
   all_advice.size == kept.size and every at, advice in all_advice {
     if layout_of(kept[at]) is none {
@@ -38,7 +45,7 @@ spec fn is_street_left_open(street: Street, kept: [Advice], all_advice: [Advice]
   }
 }
 
-spec fn with_small_gains_open(street: Street, best: [Advice]) -> [Advice] {
+pub spec fn with_small_gains_open(street: Street, best: [Advice]) -> [Advice] {
   best.map(advice => if is_small_gain(street, advice) {
     as_left_open_for_gain(street, advice)
   } else {
@@ -46,7 +53,7 @@ spec fn with_small_gains_open(street: Street, best: [Advice]) -> [Advice] {
   })
 }
 
-spec fn opens_only_small_gains(street: Street, best: [Advice], all_advice: [Advice]) -> Bool {
+pub spec fn opens_only_small_gains(street: Street, best: [Advice], all_advice: [Advice]) -> Bool {
   all_advice.size == best.size and every at, advice in all_advice {
     advice == best[at]
       or (is_small_gain(street, best[at]) and advice == as_left_open_for_gain(street, best[at]))
@@ -54,14 +61,18 @@ spec fn opens_only_small_gains(street: Street, best: [Advice], all_advice: [Advi
 }
 
 // These two rules are about the whole street, so leaving one stretch open could break them.
-spec fn keeps_street_rules(street: Street, overall: Requirement, all_advice: [Advice]) -> Bool {
+pub spec fn keeps_street_rules(street: Street, overall: Requirement, all_advice: [Advice]) -> Bool {
   opaque
   meets_share(standing(street, overall, all_advice, as_advised(all_advice)), overall.share)
     and is_worth_the_paint(street, all_advice)
 }
 
 // A small gain is painted only if leaving it open too would break one of those rules.
-spec fn needs_its_small_gains(street: Street, overall: Requirement, all_advice: [Advice]) -> Bool {
+pub spec fn needs_its_small_gains(
+  street: Street,
+  overall: Requirement,
+  all_advice: [Advice],
+) -> Bool {
   every at, advice in all_advice {
     if is_small_gain(street, advice) {
       not keeps_street_rules(
@@ -73,7 +84,7 @@ spec fn needs_its_small_gains(street: Street, overall: Requirement, all_advice: 
   }
 }
 
-fn without_small_gains(street: Street, take best: List<Advice>) -> List<Advice> {
+pub fn without_small_gains(street: Street, take best: List<Advice>) -> List<Advice> {
   claim opens_only_small_gains(street, old best, result)
   claim if street.policy.min_gain is none { result == old best }
   claim if street.policy.overall_share() is some(overall) {
@@ -94,15 +105,15 @@ fn without_small_gains(street: Street, take best: List<Advice>) -> List<Advice> 
 
   min_gain = street.policy.min_gain else return best
 
-  wanted = best.map(advice => if advice.has_small_gain(street) {
-    advice.left_open_for_gain(copy min_gain)
+  wanted = best.map(advice => if has_small_gain(street, advice) {
+    left_open_for_gain(advice, copy min_gain)
   } else {
     advice
   })
 
   overall = street.policy.overall_share() else return wanted
   denominator = common_denominator(best.map(advice => advice.open.mean_cars()))
-  total = total_of(wanted.map(advice => advice.stake(street.traffic, overall, denominator)))
+  total = total_of(wanted.map(advice => stake_of(street.traffic, overall, advice, denominator)))
   prove wanted == with_small_gains_open(street, best)
   proof total_decides(street, overall, denominator.value(), wanted)
   prove tally_of(total) == tally(street.traffic, overall, denominator.value(), wanted)
@@ -112,27 +123,19 @@ fn without_small_gains(street: Street, take best: List<Advice>) -> List<Advice> 
   with_fewer_small_gains(street, best, overall, min_gain, denominator)
 }
 
-// These bays gain less than `min-gain` over open curb.
-fn gains_too_little(street: Street, open: Outcomes, layout: Layout) -> Bool {
-  claim result == gains_less(street, open, layout)
+fn has_small_gain(street: Street, advice: Advice) -> Bool {
+  claim result == is_small_gain(street, advice)
 
-  min_gain = street.policy.min_gain else return false
-  open.mean_cars().add(min_gain).is_above(Fraction(layout.cars(street.traffic)))
+  advice.verdict is :paint(layout, _) and gains_too_little(street, advice.open, layout)
 }
 
-fn Advice.has_small_gain(self, street: Street) -> Bool {
-  claim result == is_small_gain(street, self)
-
-  @verdict is :paint(layout, _) and gains_too_little(street, @open, layout)
-}
-
-fn Advice.left_open_for_gain(self, min_gain: Fraction) -> Advice {
-  :paint(layout, _) = @verdict else return self
-  @left_open(:small_gain(layout, min_gain))
+fn left_open_for_gain(advice: Advice, min_gain: Fraction) -> Advice {
+  :paint(layout, _) = advice.verdict else return advice
+  advice.left_open(:small_gain(layout, min_gain))
 }
 
 // The bays that an overall share needs can cost nearly all that the others gain.
-fn open_unless_it_gains_enough(street: Street, take all_advice: List<Advice>) -> List<Advice> {
+pub fn open_unless_it_gains_enough(street: Street, take all_advice: List<Advice>) -> List<Advice> {
   claim if street_gains_less(street, old all_advice) {
     is_street_left_open(street, old all_advice, result)
   } else {
@@ -175,7 +178,7 @@ fn with_fewer_small_gains(
 
   spec best = all_advice
   spec scale = denominator.value()
-  stakes = all_advice.map(advice => advice.stake(street.traffic, overall, denominator))
+  stakes = all_advice.map(advice => stake_of(street.traffic, overall, advice, denominator))
   small = small_gains_in_order(street, all_advice, stakes)
   var total = total_of(stakes)
   loop {
@@ -196,7 +199,7 @@ fn with_fewer_small_gains(
     prove suffices(tally_of(total))
     spec after = all_advice.with_item_at(at, as_left_open_for_gain(street, all_advice[at]))
     prove tally_of(total) == tally(street.traffic, overall, scale, after)
-    all_advice[at] = all_advice[at].left_open_for_gain(copy min_gain)
+    all_advice[at] = left_open_for_gain(all_advice[at], copy min_gain)
     prove all_advice == after
   }
 
@@ -235,7 +238,7 @@ fn small_gains_in_order(street: Street, best: [Advice], stakes: [Stake]) -> List
   for at, advice in reverse best {
     invariant every each in small { at <= each < best.size and is_small_gain(street, best[each]) }
 
-    if advice.has_small_gain(street) { small.push(at) }
+    if has_small_gain(street, advice) { small.push(at) }
   }
 
   small.sort_with((a, b) => stakes[a].is_less_than(stakes[b]))
@@ -249,16 +252,17 @@ type Stake {
   gain: Integer = Integer.from_int(0),  // This is in cars, times a denominator that all share.
 }
 
-fn Advice.stake(self, traffic: Traffic, overall: Requirement, denominator: Nat) -> Stake {
+fn stake_of(traffic: Traffic, overall: Requirement, advice: Advice, denominator: Nat) -> Stake {
   proved require denominator.value() > 0
-  claim has_whole_gain(traffic, self, denominator.value())
-  claim result.painted == painted_on(self) and result.surplus == surplus_on(traffic, overall, self)
-  claim result.gain.value() == scaled_gain(traffic, self, denominator.value())
+  claim has_whole_gain(traffic, advice, denominator.value())
+  claim result.painted == painted_on(advice)
+    and result.surplus == surplus_on(traffic, overall, advice)
+  claim result.gain.value() == scaled_gain(traffic, advice, denominator.value())
 
-  :paint(layout, _) = @verdict else return Stake {}
-  open = @open.mean_cars()
+  :paint(layout, _) = advice.verdict else return Stake {}
+  open = advice.open.mean_cars()
   open_cars = open.numerator.mul(divide_exactly(denominator, open.denominator))
-  proof gain_is_whole(traffic, self, denominator.value(), open_cars.value())
+  proof gain_is_whole(traffic, advice, denominator.value(), open_cars.value())
   Stake {
     painted: 1,
     surplus: 100 * layout.bays_holding(traffic, overall.vehicle) - overall.share * layout.bays.size,

@@ -1,10 +1,10 @@
-import ./advice { advise }
 import ./curb { Curb }
 import ./report { verdicts_in }
 import ./samples {
   BayLengths, Hundredths, Kind, Shares, drawn_policy, family, per_stretch, policy_of, street_with,
   town, van, vans_need, with_min_gain,
 }
+import ./street_advice { advise }
 import ./traffic { Vehicle }
 
 fn plan_for(street: Street) -> Text { write(street, advise(street), :rounded) }

@@ -1,9 +1,9 @@
-import ./advice { advise }
 import ./curb { Curb }
 import ./samples {
   BayLengths, Shares, drawn_policy, family, overall, per_stretch, policy_of, small, street_of,
   street_with, town, van, vans_need, vans_overall, with_min_gain,
 }
+import ./street_advice { advise }
 
 fn report_on(street: Street, precision: Precision = :rounded) -> Text {
   write(street, advise(street), precision)

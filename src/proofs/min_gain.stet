@@ -1,5 +1,5 @@
 // A street keeps its rules just when the total of its stretches' stakes is enough.
-part of advice
+part of min_gain
 
 // This is a Stake in whole numbers of any size.
 spec data Tally { painted: Int, surplus: Int, gain: Int }
@@ -138,7 +138,7 @@ proof fn total_without_decides(
   total_decides(street, overall, scale, after)
 }
 
-proof fn open_curb_keeps_the_rules(street: Street, overall: Requirement, all_advice: [Advice]) {
+pub proof fn open_curb_keeps_the_rules(street: Street, overall: Requirement, all_advice: [Advice]) {
   claim if every advice in all_advice { layout_of(advice) is none } {
     keeps_street_rules(street, overall, all_advice)
   }
