@@ -168,17 +168,8 @@ pub spec fn is_justified(street: Street, advice: Advice) -> Bool {
     and exceeds(chosen.cars(street.traffic), mean(advice.open, :cars))
 }
 
-// If a compared layout passes both tests, the advice is to paint one that parks at least as many.
-pub spec fn passes_over_nothing(street: Street, advice: Advice) -> Bool {
-  every other in advice.layouts {
-    cars = other.cars(street.traffic)
-    if accommodates(street, other) and exceeds(cars, mean(advice.open, :cars)) {
-      layout_of(advice) is some(chosen) and chosen.cars(street.traffic) >= cars
-    }
-  }
-}
-
-// Nor does the advice pass over any bays that could be painted, whether they were compared or not.
+// If any bays that could be painted beat open curb, whether they were compared or not, the advice
+// is to paint some that park at least as many.
 pub spec fn cannot_be_beaten(street: Street, advice: Advice) -> Bool {
   every other: List<PositiveLength> {
     cars = cars_in(street, other)
@@ -200,8 +191,11 @@ pub fn advise_stretch(street: Street, curb_name: Str, stretch: Span, open: Outco
   proved require open.length == stretch.length()
   proved require open_curb.always_settles(street.traffic, open, 0)
   claim result.stretch == stretch and is_justified(street, result)
-  claim passes_over_nothing(street, result) and cannot_be_beaten(street, result)
   claim fills_open_curb(street, result) and not cites_min_gain(result)
+
+  // The layouts that are shown have the chosen lengths, so none of those is passed over either.
+  claim cannot_be_beaten(street, result)
+  claim every layout in result.layouts { is_offered(street, layout) }
 
   prove every scene in open.scenes {
     all_keep_clear(street.traffic, scene, open.length)

@@ -2,7 +2,7 @@
 // and last with `min-gain`.
 import ./advice {
   Advice, advise_stretch, cannot_be_beaten, cites_min_gain, fills_open_curb, gains_less,
-  is_justified, layout_of, passes_over_nothing,
+  is_justified, layout_of,
 }
 import ./bays { Requirement }
 import ./curb { Span }
@@ -49,22 +49,29 @@ pub fn advise(street: Street) -> List<Advice> {
     }
   }
 
-  // First, only small gains are left open. They all are, if the street can do without them. Then
-  // the rest are left open, just when the whole street would gain too little.
+  // First, only small gains are left open.
   claim if advise_for_most_cars(street) returns best
       and without_small_gains(street, best) returns kept {
     opens_only_small_gains(street, best, kept)
-      and (every overall in street.policy.requirements {
-        if overall.is_overall
-            and keeps_street_rules(street, overall, with_small_gains_open(street, best)) {
-          kept == with_small_gains_open(street, best)
-        }
-      })
-      and if street_gains_less(street, kept) {
-        is_street_left_open(street, kept, result)
-      } else {
-        result == kept
-      }
+  }
+
+  // They all are, if the street can do without them.
+  claim if advise_for_most_cars(street) returns best
+      and without_small_gains(street, best) returns kept {
+    all_open = with_small_gains_open(street, best)
+    every overall in street.policy.requirements {
+      if overall.is_overall and keeps_street_rules(street, overall, all_open) { kept == all_open }
+    }
+  }
+
+  // Then the rest are left open, just when the whole street would gain too little.
+  claim if advise_for_most_cars(street) returns best
+      and without_small_gains(street, best) returns kept {
+    if street_gains_less(street, kept) {
+      is_street_left_open(street, kept, result)
+    } else {
+      result == kept
+    }
   }
 
   claim if street.policy.min_gain is none { result == advise_for_most_cars(street) }
@@ -100,9 +107,7 @@ fn advise_for_most_cars(street: Street) -> List<Advice> {
   claim every advice in result { not cites_min_gain(advice) }
   claim if every requirement in street.policy.requirements { not requirement.is_overall } {
     every advice in result {
-      is_justified(street, advice)
-        and passes_over_nothing(street, advice)
-        and cannot_be_beaten(street, advice)
+      is_justified(street, advice) and cannot_be_beaten(street, advice)
     }
   }
 
@@ -122,7 +127,6 @@ fn advise_for_most_cars(street: Street) -> List<Advice> {
 fn advise_separately(street: Street) -> List<Advice> {
   claim stretches_of(result) == street.curbs.flat_map(curb => curb.stretches())
   claim every advice in result { is_justified(street, advice) }
-  claim every advice in result { passes_over_nothing(street, advice) }
   claim every advice in result { cannot_be_beaten(street, advice) }
   claim every advice in result { fills_open_curb(street, advice) }
   claim every advice in result { not cites_min_gain(advice) }
