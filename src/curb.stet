@@ -3,6 +3,11 @@
 // A length, or a distance from the start of a curb, in half meters.
 pub type Length = Size
 
+// As in "29 m" or "4.5 m".
+pub fn meters(length: Length) -> Text {
+  if length % 2 == 0 { "{length / 2} m" } else { "{length / 2}.5 m" }
+}
+
 // The half meters from `start` up to `end`, but not including it.
 pub data Span { start: Length, end: Length } where start < end
 

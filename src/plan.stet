@@ -2,7 +2,7 @@
 import printf
 import ./advice { Advice }
 import ./curb { Length, Span }
-import ./report { Precision, layout_name, meters, place_name, share_line, span_name }
+import ./report { Precision, layout_name, place_name, share_line, span_name }
 import ./street { Street }
 import ./totals { total_cars }
 import ./traffic { Traffic }

@@ -1,4 +1,4 @@
-import ./curb { Curb }
+import ./curb { Curb, meters }
 import ./report { verdicts_in }
 import ./samples {
   BayLengths, Hundredths, Kind, Shares, drawn_policy, family, per_stretch, policy_of, street_with,

@@ -3,7 +3,7 @@ import printf
 import unicode
 import ./advice { Advice, Verdict }
 import ./bays { Layout, Requirement }
-import ./curb { Length, Span }
+import ./curb { Length, Span, meters }
 import ./fraction { Fraction }
 import ./outcomes { Outcomes }
 import ./street { Street }
@@ -164,10 +164,6 @@ fn share_cell(traffic: Traffic, layout: Layout, requirement: Requirement) -> Tex
 // As in "1 x 7 m + 4 x 5.5 m".
 pub fn layout_name(layout: Layout) -> Text {
   layout.bays.chunks_by(bay => bay).map(run => "{run.size} x {meters(run[0])}").join(" + ")
-}
-
-pub fn meters(length: Length) -> Text {
-  if length % 2 == 0 { "{length / 2} m" } else { "{length / 2}.5 m" }
 }
 
 // Rounding never makes a chance look impossible or certain.

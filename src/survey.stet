@@ -3,10 +3,9 @@ import big { Nat }
 import system
 import unicode
 import ./bays { Policy, Requirement }
-import ./curb { Curb, Length, Span }
+import ./curb { Curb, Length, Span, meters }
 import ./fraction { Fraction, whole }
 import ./outcomes { Weight }
-import ./report
 import ./street { Street }
 import ./traffic { Percent, PositiveLength, Traffic, Vehicle }
 
@@ -128,8 +127,8 @@ fn ListedCurb.check_stretches(self) {
 
   for stretch in @curb.stretches() {
     if stretch.length() > max_stretch_length {
-      length = report.meters(stretch.length())
-      limit = report.meters(max_stretch_length)
+      length = meters(stretch.length())
+      limit = meters(max_stretch_length)
       fail Mistake {
         line: @line,
         message: "this curb has a stretch of {length}, and the limit is {limit}",
@@ -334,8 +333,8 @@ fn read_keyword(word: Str) -> Keyword {
 
 // Reads half meters, as in "9", or meters, as in "4.5m".
 fn parse_length(word: Str) -> Length? {
-  meters = word.strip_suffix("m") else return Length.of(try word.parse_digits(10))
-  (whole_meters, places) = meters.cut('.')
+  in_meters = word.strip_suffix("m") else return Length.of(try word.parse_digits(10))
+  (whole_meters, places) = in_meters.cut('.')
   digits = places else "0"
   if digits.is_empty() { return none }
   half = match digits.trim_end_chars("0") {
