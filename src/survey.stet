@@ -1,35 +1,19 @@
 // Reads the authority's description of a street. README.md gives the format.
 import big { Nat }
 import system
-import unicode
 import ./bays { Policy, Requirement }
 import ./curb { Curb, Length, Span, meters }
+import ./curb_name { could_hide_a_line, read_name, without_comment }
 import ./fraction { Fraction, whole }
 import ./outcomes { Weight }
 import ./street { Street }
+import ./syntax { BadLine, Keyword }
 import ./traffic { Percent, PositiveLength, Traffic, Vehicle }
 
-const punctuation = ascii_set(".,:;()")
-const number_chars = ascii_set("0123456789.,/")
 const max_stretch_length: Length = 2000  // This is 1000 m.
 
 // `line` is none if the mistake is a line that's missing.
 pub data Mistake { line: Int?, message: Text }
-
-type BadLine { message: Text }
-
-table Keyword | word: Str  | operands: Str {
-  vehicle     | "vehicle"  | "NAME LENGTH WEIGHT"
-  maneuver    | "maneuver" | "LENGTH"
-  pull_up     | "pull-up"  | "PERCENT%"
-  bays        | "bays"     | "LENGTH..."
-  required    | "require"  | "VEHICLE PERCENT%"
-  curb        | "curb"     | "LENGTH NAME"
-  driveway    | "driveway" | "START END"
-  min_gain    | "min-gain" | "CARS"
-}
-
-fn Keyword.usage(self) -> Text { "{@word} {@operands}" }
 
 type ListedCurb { line: Int, curb: Curb }
   claim not could_hide_a_line(@curb.name)
@@ -48,37 +32,6 @@ type Draft {
 // The limit of 1000 m is written out here, so that a slip in the code's can't hide.
 spec fn is_within_limit(curb: Curb) -> Bool {
   every stretch in curb.stretches() { stretch.end - stretch.start <= 2 * 1000 }
-}
-
-// The keywords are written out too.
-spec fn is_keyword_at(name: [u8], at: Int) -> Bool {
-  is_word_at(name, at, "vehicle")
-    or is_word_at(name, at, "maneuver")
-    or is_word_at(name, at, "pull-up")
-    or is_word_at(name, at, "bays")
-    or is_word_at(name, at, "require")
-    or is_word_at(name, at, "curb")
-    or is_word_at(name, at, "driveway")
-    or is_word_at(name, at, "driveways")
-    or is_word_at(name, at, "min-gain")
-}
-
-// The word is here in any mix of capitals, and no letter from A to Z follows it.
-spec fn is_word_at(name: [u8], at: Int, word: [u8]) -> Bool {
-  0 <= at <= name.size - word.size
-    and (every i in 0..word.size { name[at + i].lower_ascii() == word[i] })
-    and name.get(at + word.size) is not some('a'..='z' | 'A'..='Z')
-}
-
-// A run of digits starts here, and not directly after a #.
-spec fn is_number_at(name: [u8], at: Int) -> Bool {
-  name.get(at) is some('0'..='9') and name.get(at - 1) is not some('#' | '0'..='9')
-}
-
-spec fn could_hide_a_line(name: [u8]) -> Bool {
-  any later in 0..name.size {
-    is_number_at(name, later) and any at in 0..later { is_keyword_at(name, at) }
-  }
 }
 
 pub fn parse(text: Str) -> Street {
@@ -148,23 +101,6 @@ fn with_plain_line_breaks(text: Str) -> Text {
   plain
 }
 
-// A # starts a comment, unless it's in a curb's name and a digit follows it, as in "Block #1".
-fn without_comment(line: Str) -> Str {
-  first_mark = line.find('#') else return line
-  if not reaches_name(line[..first_mark + 1]) { return line[..first_mark] }
-
-  for at in first_mark..line.size {
-    if line[at] == '#' and line.get(at + 1) is not some('0'..='9') { return line[..at] }
-  }
-
-  line
-}
-
-// A curb's name starts at the third word of its line.
-fn reaches_name(line_start: Str) -> Bool {
-  line_start.words().list() is [keyword, _, _, ..] and keyword == Keyword.curb.word
-}
-
 fn Draft.add(edit self, line: Int, keyword: Keyword, operands: [Str]) {
   match (keyword, operands) {
     (:vehicle, [name, length, weight]) => @add_vehicle(name, length, weight)
@@ -220,72 +156,11 @@ fn Draft.add_requirement(edit self, name: Str, percent: Str, is_overall: Bool) {
   @requirements.push(Requirement { vehicle, share: read_percent(percent), is_overall })
 }
 
-// A name takes the rest of its line, so it could hide a measurement or another line.
 fn Draft.add_curb(edit self, line: Int, length: Str, written_name: Str) {
-  words = unicode.words(written_name)  // Any space counts here, even a no-break one.
-  first = words.first() else fail BadLine { message: "expected \"{Keyword.curb.usage()}\"" }
-  word = without_number(first)
-  if length.parse_digits(10) is not none and (is_unit(word) or starts_with_meters(word)) {
-    hint = "write half meters, as in 9, or meters with no space, as in 4.5m"
-    fail BadLine { message: "\"{length} {word}\" isn't a length: {hint}" }
-  }
-
-  name = words.join(" ")
-  if keyword_before_number(name) is some(keyword) {
-    hint = "give it a line of its own, or put a # before the number"
-    fail BadLine { message: "a name can't hold \"{keyword}\" with a number after it: {hint}" }
-  }
-
+  name = read_name(length, written_name)
   curb = Curb { name, length: read_positive_length(length) }
   @curbs.push(ListedCurb { line, curb })
 }
-
-// A capital makes it a name, as in "M Street".
-fn is_unit(word: Str) -> Bool {
-  "m meter meters metre metres cm km ft feet yd yards".words().has(word.trim_chars(punctuation))
-}
-
-// This is what's left of a length that has a space in it, such as "1 200m" or "61 1/2m".
-fn starts_with_meters(word: [u8]) -> Bool {
-  word.first() is some('0'..='9') and word.get(word.skip(0, number_chars)) is some('m')
-}
-
-// Finds the first number that comes after a keyword, and returns the nearest keyword before it.
-fn keyword_before_number(name: [u8]) -> Str? {
-  claim (result is not none) == could_hide_a_line(name)
-
-  var nearest: Str? = none
-  for at, byte in name {
-    invariant (nearest is not none) == any earlier in 0..at { is_keyword_at(name, earlier) }
-
-    if nearest is not none and byte.is_digit() and name[at - 1] is not '#' | '0'..='9' {
-      return nearest
-    }
-
-    if keyword_at(name, at) is some(keyword) { nearest = keyword }
-  }
-
-  none
-}
-
-fn keyword_at(name: [u8], at: Size) -> Str? {
-  claim (result is not none) == is_keyword_at(name, at)
-
-  for keyword in Keyword.all {
-    if has_word_at(name, at, keyword.word) { return keyword.word }
-  }
-
-  if has_word_at(name, at, "driveways") { "driveways" } else { none }
-}
-
-// What comes before it doesn't matter, since joining two files gives "Mill Lanecurb 20m".
-fn has_word_at(name: [u8], at: Size, word: [u8]) -> Bool {
-  found = name.slice(at, at + word.size) else return false
-  found.equals_no_case_ascii(word) and name.get(at + word.size) is not some('a'..='z' | 'A'..='Z')
-}
-
-// A curb's number can follow a unit with no space, as in "61 m#1".
-fn without_number(word: Str) -> Str { word.cut('#').0 }
 
 fn Draft.add_driveway(edit self, start: Length, end: Length) {
   edit listed = @curbs.last() else fail BadLine { message: "a driveway has to come after its curb" }
