@@ -1,6 +1,7 @@
+// The tests of a curb's name are in curb_name.tests.
 import ./samples { town, van }
 
-const sample = """
+pub const sample = """
   # A comment, and then a blank line.
 
   vehicle small 8 30
@@ -21,11 +22,18 @@ fn mistake_in(text: Str) -> Mistake {
 }
 
 // Returns the message for a line that's added to the sample.
-fn refusal(line: Str) -> Text {
+pub fn refusal(line: Str) -> Text {
   mistake = mistake_in("{sample}\n{line}")
   expect mistake.line == 13
   mistake.message
 }
+
+pub fn outcome_of(text: Str) -> (Street?, Mistake?) {
+  street = parse(text) catch mistake { return (none, mistake) }
+  (street, none)
+}
+
+// Lines, and how they end.
 
 test "reads each kind of line" {
   elm = Curb {
@@ -48,38 +56,6 @@ test "reads a file from Windows, with tabs" {
   expect parse("\u{feff}" + sample.replace("\n", "\r\n").replace(" ", "\t")) == parse(sample)
 }
 
-test "refuses a length that isn't in whole half meters" {
-  word = each(
-    "4.5",
-    "4.25m",
-    "4.m",
-    ".5m",
-    "m",
-    "-2",
-    "9ft",
-    "9223372036854775807m",
-    "99999999999999999999",
-  )
-  expect refusal("bays {word}") == "{word} isn't a length in whole half meters, such as 9 or 4.5m"
-}
-
-test "refuses other numbers that are out of range" {
-  expect refusal(each("bays 0", "curb 0m Elm", "vehicle bike 0 1")) == "this length can't be 0"
-  expect refusal("vehicle bus 24 0") == "0 isn't a weight, which is a whole number from 1 up"
-  percent = each("101%", "20", "2.5%", "-1%")
-  expect refusal("require small {percent}") == "{percent} isn't a whole percentage from 0% to 100%"
-}
-
-test "a driveway has to lie on its own curb" {
-  expect parse("{sample}\ndriveway 0 30").curbs[1].driveways == [Span { start: 0, end: 30 }]
-  expect refusal("driveway 20 31") == "the driveway runs past the end of its curb"
-  expect refusal(each("driveway 20 20", "driveway 20 8")) == "a driveway has to end after it starts"
-  expect parse("driveway 1 2") fails Mistake {
-    line: 1,
-    message: "a driveway has to come after its curb",
-  }
-}
-
 test "refuses a line that contradicts an earlier one" {
   expect refusal("maneuver 1") == "maneuver is given twice"
   expect refusal("pull-up 1%") == "pull-up is given twice"
@@ -95,93 +71,12 @@ test "refuses a line that it doesn't understand" {
     == "kerb isn't one of vehicle, maneuver, pull-up, bays, require, curb, driveway, min-gain"
 }
 
-test "an overall share stands beside other vehicles' shares, or alone" {
-  overall = Requirement { vehicle: town.vehicles[1], share: 50, is_overall: true }
-  line = "require family 50% overall#of the street"
-  expect parse("{sample}\n{line}").policy.requirements
-    == [Requirement { vehicle: van, share: 20 }, overall]
-  expect parse(sample.replace("require van 20%", line)).policy.requirements == [overall]
-}
-
-test "a street has one overall share at most, and a vehicle one share of either kind" {
-  with_overall = "{sample}\nrequire family 50% overall"
-  expect mistake_in("{with_overall}\nrequire small 0% overall")
-    == Mistake { line: 14, message: "there's already an overall share" }
-  expect mistake_in("{with_overall}\nrequire family 5%")
-    == Mistake { line: 14, message: "there's already a required share for family" }
-  expect refusal("require van 5% overall") == "there's already a required share for van"
-}
-
-test "refuses any other word after a share" {
-  words = each("total", "Overall", "overall,", "overall overall", "5% overall")
-  expect refusal("require small 5% {words}")
-    == `expected "require VEHICLE PERCENT%", and then "overall" or nothing`
-  expect refusal("require small overall") == "overall isn't a whole percentage from 0% to 100%"
-}
-
-test "min-gain may stand anywhere, and changes nothing else" {
-  lines = sample.lines()
-  at = each(0..=lines.size)
-  plain = parse(sample)
-  expect parse("{lines[..at].join("\n")}\nmin-gain 0.25#1 in 4\n{lines[at..].join("\n")}")
-    == Street { ..plain, policy: Policy { ..plain.policy, min_gain: Fraction(25, 100) } }
-}
-
-test "min-gain is read exactly, whatever its size" {
-  (word, exact) = each(
-    ("0", "0"),
-    ("2", "2"),
-    ("0.5", "1/2"),
-    ("0.05", "1/20"),
-    ("007.10", "71/10"),
-    ("99999999999999999999.99", "9999999999999999999999/100"),
-  )
-  expect parse("{sample}\nmin-gain {word}").policy.min_gain?.exact_text() == exact
-}
-
-test "refuses any other min-gain, or a second one" {
-  word = each(
-    "0.125",
-    "0.250",
-    ".5",
-    "1.",
-    ".",
-    "-1",
-    "+1",
-    "1.-5",
-    "1.2.",
-    "0,5",
-    "1/4",
-    "1e2",
-    "1_0",
-    "٣",
-  )
-  expect refusal("min-gain {word}")
-    == "{word} isn't a number of cars with up to two places, such as 1 or 0.25"
-  expect refusal(each("min-gain", "min-gain 0.25 cars")) == `expected "min-gain CARS"`
-  expect mistake_in("{sample}\nmin-gain 0\nmin-gain 0")
-    == Mistake { line: 14, message: "min-gain is given twice" }
-}
-
 test "every kind of line is needed, but for driveways and min-gain" {
   lines = ["vehicle car 9 1", "maneuver 0", "pull-up 0%", "bays 9", "require car 0%", "curb 9 Elm"]
   count = each(0..lines.size)
   message = mistake_in(lines[..count].join("\n")).message
   expect message == "a line is missing: \"{Keyword.all[count].usage()}\""
   expect parse(lines.join("\n")).curbs.size == 1
-}
-
-test "a driveway isn't lost in the name or the comment before it" {
-  before = each("curb 61m Oak Road\r", "curb 61m Oak Road # north\r", "curb 61m Oak Road #\u{2028}")
-  expect parse("{sample}\n{before}driveway 29m 33.5m").curbs[2]
-    == Curb { name: "Oak Road", length: 122, driveways: [Span { start: 58, end: 67 }] }
-}
-
-test "a driveway on its curb's line is refused, but a name may mention one" {
-  hiding = each("Oak Road driveway 29m 33.5m", "Oak Road from driveway 2 to 4")
-  expect refusal("curb 61m {hiding}") == keyword_refusal("driveway")
-  name = each("Oak Road by the driveway", "Oak Road from driveway #2 to #4", "4 by the driveway")
-  expect parse("{sample}\ncurb 61m {name}").curbs[2].name == name
 }
 
 // An editor may show any of these as the end of a line.
@@ -257,20 +152,35 @@ test "a street reads back whole, however its lines end" (
   expect mistake_in("{text}kerb").line == lines_for(street).size + 1
 }
 
-test "whatever stands between a curb and its driveway, the driveway is kept or refused" (
-  between: Char,
-) {
-  if between == '#' { return }  // This makes it a comment.
-  street = parse("{sample}{between}driveway 4 5m") catch _ { return }
-  expect street.curbs[1].driveways == [Span { start: 4, end: 10 }]
+// Lengths and other numbers.
+
+test "refuses a length that isn't in whole half meters" {
+  word = each(
+    "4.5",
+    "4.25m",
+    "4.m",
+    ".5m",
+    "m",
+    "-2",
+    "9ft",
+    "9223372036854775807m",
+    "99999999999999999999",
+  )
+  expect refusal("bays {word}") == "{word} isn't a length in whole half meters, such as 9 or 4.5m"
 }
 
-test "a unit isn't taken for the start of a curb's name" {
-  expect refusal("curb 61 m Oak Road")
-    == `"61 m" isn't a length: write half meters, as in 9, or meters with no space, as in 4.5m`
-  name = each("M Street", "Ft. Worth Avenue", "market square")
-  expect parse("{sample}\ncurb 61 {name}").curbs[2] == Curb { name, length: 61 }
-  expect parse("{sample}\ncurb 61m meters 1 to 9").curbs[2].name == "meters 1 to 9"
+test "reads meters with two places, as the report prints them" {
+  expect parse("{sample}\nbays 4.50m 6.00m").policy.bay_lengths == [9, 11, 12, 14]
+}
+
+type Zeros = Int where 0 <= it <= 3
+
+test "meters are accepted just when they're whole half meters" (meters: u32, zeros: Zeros) {
+  for hundredths in 0..100 {
+    length = parse_length("{meters}.{hundredths.zero_pad(2)}{"0".repeat(zeros)}m")
+    centimeters = 100 * Int(meters) + hundredths
+    expect length == if centimeters % 50 == 0 { Length.of(centimeters / 50) } else { none }
+  }
 }
 
 // Each `_` is a place where a length goes.
@@ -292,85 +202,109 @@ test "a number with a unit is never read as half meters" (number: u16) {
   }
 }
 
-test "reads meters with two places, as the report prints them" {
-  expect parse("{sample}\nbays 4.50m 6.00m").policy.bay_lengths == [9, 11, 12, 14]
+test "refuses other numbers that are out of range" {
+  expect refusal(each("bays 0", "curb 0m Elm", "vehicle bike 0 1")) == "this length can't be 0"
+  expect refusal("vehicle bus 24 0") == "0 isn't a weight, which is a whole number from 1 up"
+  percent = each("101%", "20", "2.5%", "-1%")
+  expect refusal("require small {percent}") == "{percent} isn't a whole percentage from 0% to 100%"
 }
 
-type Zeros = Int where 0 <= it <= 3
+// Required shares.
 
-test "meters are accepted just when they're whole half meters" (meters: u32, zeros: Zeros) {
-  for hundredths in 0..100 {
-    length = parse_length("{meters}.{hundredths.zero_pad(2)}{"0".repeat(zeros)}m")
-    centimeters = 100 * Int(meters) + hundredths
-    expect length == if centimeters % 50 == 0 { Length.of(centimeters / 50) } else { none }
-  }
+test "an overall share stands beside other vehicles' shares, or alone" {
+  overall = Requirement { vehicle: town.vehicles[1], share: 50, is_overall: true }
+  line = "require family 50% overall#of the street"
+  expect parse("{sample}\n{line}").policy.requirements
+    == [Requirement { vehicle: van, share: 20 }, overall]
+  expect parse(sample.replace("require van 20%", line)).policy.requirements == [overall]
 }
 
-// The pieces that names and comments are made of, in any order.
-type Digit = Int where 0 <= it <= 9
-type Piece = letter | digit(Digit) | number(Digit) | space | tab
-
-fn text_of(pieces: [Piece]) -> Text {
-  pieces
-    .map(piece => match piece {
-      :letter => "é"
-      :digit(digit) => "{digit}"
-      :number(digit) => "#{digit}"
-      :space => " "
-      :tab => "\t"
-    })
-    .join("")
+test "a street has one overall share at most, and a vehicle one share of either kind" {
+  with_overall = "{sample}\nrequire family 50% overall"
+  expect mistake_in("{with_overall}\nrequire small 0% overall")
+    == Mistake { line: 14, message: "there's already an overall share" }
+  expect mistake_in("{with_overall}\nrequire family 5%")
+    == Mistake { line: 14, message: "there's already a required share for family" }
+  expect refusal("require van 5% overall") == "there's already a required share for van"
 }
 
-test "a curb's name reads back with all of its numbers, and none of its comment" (
-  pieces: List<Piece>,
-  remark: List<Piece>,
-) {
-  written = text_of(pieces)
-  if written.is_blank() { return }  // A curb needs a name.
-
-  name = written.words().list().join(" ")
-  comment_starts = ["# ", "#B", "#٣", "#-", "#/", "#:", "##1"]
-  for before in ["curb 29m ", " \tcurb  58\t"] {
-    line = "{sample}\n{before}{written}"
-    expect parse(line).curbs[2] == Curb { name, length: 58 }
-    expect parse("{line}#") == parse(line)
-    for start in comment_starts {
-      expect parse("{line}{start}{text_of(remark)}") == parse(line)
-    }
-  }
+test "refuses any other word after a share" {
+  words = each("total", "Overall", "overall,", "overall overall", "5% overall")
+  expect refusal("require small 5% {words}")
+    == `expected "require VEHICLE PERCENT%", and then "overall" or nothing`
+  expect refusal("require small overall") == "overall isn't a whole percentage from 0% to 100%"
 }
 
-fn outcome_of(text: Str) -> (Street?, Mistake?) {
-  street = parse(text) catch mistake { return (none, mistake) }
-  (street, none)
-}
+// The min-gain line.
 
-test "outside a curb's name, any # starts a comment" (remark: List<Piece>, digit: Digit) {
+test "min-gain may stand anywhere, and changes nothing else" {
   lines = sample.lines()
-  for index, line in lines {
-    before = lines[..index].join("\n")
-    after = lines[index + 1..].join("\n")
-    words = line.words().list()
-    outside_name = if words is ["curb", length, ..] { "curb {length}".size } else { line.size }
-    for at in 0..=outside_name {
-      expect outcome_of("{before}\n{line[..at]}#{digit}{text_of(remark)}\n{after}")
-        == outcome_of("{before}\n{line[..at]}\n{after}")
-    }
+  at = each(0..=lines.size)
+  plain = parse(sample)
+  expect parse("{lines[..at].join("\n")}\nmin-gain 0.25#1 in 4\n{lines[at..].join("\n")}")
+    == Street { ..plain, policy: Policy { ..plain.policy, min_gain: Fraction(25, 100) } }
+}
+
+test "min-gain is read exactly, whatever its size" {
+  (word, exact) = each(
+    ("0", "0"),
+    ("2", "2"),
+    ("0.5", "1/2"),
+    ("0.05", "1/20"),
+    ("007.10", "71/10"),
+    ("99999999999999999999.99", "9999999999999999999999/100"),
+  )
+  expect parse("{sample}\nmin-gain {word}").policy.min_gain?.exact_text() == exact
+}
+
+test "refuses any other min-gain, or a second one" {
+  word = each(
+    "0.125",
+    "0.250",
+    ".5",
+    "1.",
+    ".",
+    "-1",
+    "+1",
+    "1.-5",
+    "1.2.",
+    "0,5",
+    "1/4",
+    "1e2",
+    "1_0",
+    "٣",
+  )
+  expect refusal("min-gain {word}")
+    == "{word} isn't a number of cars with up to two places, such as 1 or 0.25"
+  expect refusal(each("min-gain", "min-gain 0.25 cars")) == `expected "min-gain CARS"`
+  expect mistake_in("{sample}\nmin-gain 0\nmin-gain 0")
+    == Mistake { line: 14, message: "min-gain is given twice" }
+}
+
+// Driveways, and the limit on a stretch.
+
+test "a driveway has to lie on its own curb" {
+  expect parse("{sample}\ndriveway 0 30").curbs[1].driveways == [Span { start: 0, end: 30 }]
+  expect refusal("driveway 20 31") == "the driveway runs past the end of its curb"
+  expect refusal(each("driveway 20 20", "driveway 20 8")) == "a driveway has to end after it starts"
+  expect parse("driveway 1 2") fails Mistake {
+    line: 1,
+    message: "a driveway has to come after its curb",
   }
 }
 
-test "a curb's number doesn't hide a measurement in its name" (digit: Digit, rest: List<Piece>) {
-  number = "#{digit}{text_of(rest)}"
-  for name in [
-    "{number} driveway 29m 33.5m",
-    "Oak driveway 29m 33.5m{number}",
-    "driveway 58 67 {number}",
-  ] {
-    expect refusal("curb 61m {name}") == keyword_refusal("driveway")
-  }
+test "a driveway isn't lost in the name or the comment before it" {
+  before = each("curb 61m Oak Road\r", "curb 61m Oak Road # north\r", "curb 61m Oak Road #\u{2028}")
+  expect parse("{sample}\n{before}driveway 29m 33.5m").curbs[2]
+    == Curb { name: "Oak Road", length: 122, driveways: [Span { start: 58, end: 67 }] }
+}
 
-  expect refusal("curb 61 m{number}") == refusal("curb 61 m")
+test "whatever stands between a curb and its driveway, the driveway is kept or refused" (
+  between: Char,
+) {
+  if between == '#' { return }  // This makes it a comment.
+  street = parse("{sample}{between}driveway 4 5m") catch _ { return }
+  expect street.curbs[1].driveways == [Span { start: 4, end: 10 }]
 }
 
 table StretchLength | half_meters: Int {
@@ -406,112 +340,4 @@ test "a street is refused just for its first stretch over 1000 m, if nothing els
   expect outcome_of(text).1 == first_too_long
   expect mistake_in("{text}\nkerb").line == text.lines().size + 1
   expect mistake_in(text.replace("maneuver 2", "")) == missing(:maneuver)
-}
-
-test "no line is lost in the name before it, however it's joined or wrapped" {
-  line = each(sample.lines()[2..] + ["min-gain 0.25", "driveways at 3m and 9m"])
-  keyword = line.cut(' ').0
-  for joined in [line, " {line}", " ({line})", ", {line}, north side", " #2{line.upper_ascii()}."] {
-    expect refusal("curb 61m Mill Lane{joined}") == keyword_refusal(keyword)
-  }
-}
-
-fn keyword_refusal(keyword: Str) -> Text {
-  "a name can't hold \"{keyword}\" with a number after it: "
-    + "give it a line of its own, or put a # before the number"
-}
-
-// What may come between a keyword and a number, and whether the name is refused then.
-table Between | text: Str      | is_refused: Bool {
-  nothing     | ""             | true
-  space       | " "            | true
-  sign        | ":"            | true
-  words       | " at the no. " | true
-  accent      | "é "           | true
-  after_mark  | " #12 or "     | true
-  after_point | " #1."         | true
-  letter      | "h "           | false
-  capital     | "Z"            | false
-  mark        | "#"            | false
-  long_mark   | " at #10"      | false
-}
-
-test "a keyword counts in any capitals, unless a letter follows it or its number has a #" (
-  before: List<Piece>,
-  capitals: [Bool; 9],
-  digit: Digit,
-) {
-  for keyword in "vehicle maneuver pull-up bays require curb driveway driveways min-gain".words() {
-    var start = "Oak{text_of(before)}".words().list().join(" ")
-    for at, byte in keyword.bytes {
-      start.push_char(Char(if capitals[at] { byte.upper_ascii() } else { byte }))
-    }
-
-    expect parse("{sample}\ncurb 61m {start}").curbs[2].name == start
-    for between in Between.all {
-      name = "{start}{between.text}{digit}"
-      if between.is_refused {
-        expect refusal("curb 61m {name}") == keyword_refusal(keyword)
-      } else {
-        expect parse("{sample}\ncurb 61m {name}").curbs[2].name == name
-      }
-    }
-  }
-}
-
-test "of several keywords, the message names the nearest before the number" {
-  expect refusal("curb 61m north curb #1min-gain 0.25 bays 9") == keyword_refusal("min-gain")
-}
-
-// These are all of Unicode's spaces, apart from the plain one and those that end a line.
-const other_spaces = "\t\u{a0}\u{1680}\u{2000}\u{2001}\u{2002}\u{2003}\u{2004}\u{2005}\u{2006}"
-  + "\u{2007}\u{2008}\u{2009}\u{200a}\u{202f}\u{205f}\u{3000}"
-
-table NamePart | text: Str {
-  space        | " "
-  word         | "Oak"
-  unit         | "m"
-  number       | "200"
-  keyword      | "driveway"
-  mark         | "#"
-}
-
-test "in a name, any space counts as a plain one" (parts: List<NamePart>, is_in_meters: Bool) {
-  start = "{sample}\ncurb {if is_in_meters { "61m" } else { "61" }} "
-  name = parts.map(part => part.text).join("")
-  for space in other_spaces.chars {
-    expect outcome_of(start + name.replace(" ", "{space}")) == outcome_of(start + name)
-  }
-}
-
-test "outside a name, a no-break space doesn't part words" {
-  expect refusal("curb 61m\u{a0}Oak Road").starts_with("61m\u{a0}Oak isn't a length")
-  expect refusal("curb\u{a0}61m Oak").starts_with("curb\u{a0}61m isn't one of")
-  expect refusal("driveway 1\u{a0}2") == `expected "driveway START END"`
-  expect parse("{sample}\nvehicle mini\u{a0}bus 14 1").traffic.vehicles[3].name == "mini\u{a0}bus"
-}
-
-test "meters with a space before any digit are never read as half meters" (meters: u16) {
-  for fraction in ["", ".5", ",50", "1/2", ",000.5"] {
-    written = "{meters}{fraction}"
-    for at in 1..written.size {
-      if not written[at].is_digit() { continue }
-      for rest in ["m Oak Road", "m", "m, Oak Road", "m#1", "meters Oak Road"] {
-        line = "curb {written[..at]} {written[at..]}{rest}"
-        expect read_lines("{sample}\n{line}") fails Mistake { line: 13, .. }
-      }
-    }
-  }
-}
-
-test "a name may start with any other number, or with meters after a length in meters" (
-  number: u16,
-) {
-  for rest in ["", "th Avenue", " Main Street", "M Street", "/2 Oak", "-5m", "a 5m", "#1m"] {
-    name = "{number}{rest}"
-    expect parse("{sample}\ncurb 22 {name}").curbs[2] == Curb { name, length: 22 }
-  }
-
-  name = "{number}m from Oak Road"
-  expect parse("{sample}\ncurb 6m {name}").curbs[2] == Curb { name, length: 12 }
 }
