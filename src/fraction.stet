@@ -67,16 +67,20 @@ pub fn common_denominator(fractions: [Fraction]) -> Nat {
   multiple
 }
 
+// Returns the numerator that the fraction has over a multiple of its own denominator.
+pub fn Fraction.numerator_over(self, common: Nat) -> Nat {
+  claim result.value() * @denominator.value() == @numerator.value() * common.value()
+
+  @numerator.mul(divide_exactly(common, @denominator))
+}
+
 // `add` multiplies its denominators, so a long run of it would make them huge. This doesn't.
 pub fn sum_of(fractions: [Fraction]) -> Fraction {
   claim are_equal(ratio(result), added_up(fractions.map(each => ratio(each))))
 
   denominator = common_denominator(fractions)
   var numerator = whole(0)
-  for each in fractions {
-    numerator = numerator.add(each.numerator.mul(divide_exactly(denominator, each.denominator)))
-  }
-
+  for each in fractions { numerator = numerator.add(each.numerator_over(denominator)) }
   Fraction { numerator, denominator }
 }
 

@@ -8,6 +8,10 @@ test "exact text is in lowest terms" {
   expect sum_of([]).exact_text() == "0"
 }
 
+test "a numerator is scaled to a common denominator" {
+  expect Fraction(2, 3).numerator_over(whole(12)) == whole(8)
+}
+
 test "rounded text has two places, and a tie goes to the even digit" {
   expect Fraction(5, 3).rounded_text() == "1.67"
   expect Fraction(120).rounded_text() == "120.00"

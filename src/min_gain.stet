@@ -6,12 +6,11 @@ import big { Integer, Nat }
 import ./advice { Advice, as_left_open, gains_less, gains_too_little, layout_of }
 import ./bays { Requirement }
 import ./fraction {
-  Fraction, Ratio, are_equal, common_denominator, divide_exactly, is_more, minus, plus, ratio,
-  whole,
+  Fraction, Ratio, are_equal, common_denominator, is_more, minus, plus, ratio, whole,
 }
 import ./joint_advice { as_advised, is_worth_the_paint, standing }
 import ./outcomes { mean }
-import ./overall_share { meets_share }
+import ./overall_share { meets_share, surplus_of }
 import ./street { Street }
 import ./totals { open_sum, promised_cars, promised_sum, total_cars }
 import ./traffic { Traffic }
@@ -247,8 +246,8 @@ fn small_gains_in_order(street: Street, best: [Advice], stakes: [Stake]) -> List
 
 // What the bays on some stretches add to a street with an overall share.
 type Stake {
-  painted: Int = 0,  // This counts stretches.
-  surplus: Int = 0,  // This is how far the bays are above the share, in hundredths of a bay.
+  painted: Int = 0,                     // This counts stretches.
+  surplus: Int = 0,                     // See `surplus_of`.
   gain: Integer = Integer.from_int(0),  // This is in cars, times a denominator that all share.
 }
 
@@ -260,12 +259,15 @@ fn stake_of(traffic: Traffic, overall: Requirement, advice: Advice, denominator:
   claim result.gain.value() == scaled_gain(traffic, advice, denominator.value())
 
   :paint(layout, _) = advice.verdict else return Stake {}
-  open = advice.open.mean_cars()
-  open_cars = open.numerator.mul(divide_exactly(denominator, open.denominator))
+  open_cars = advice.open.mean_cars().numerator_over(denominator)
   proof gain_is_whole(traffic, advice, denominator.value(), open_cars.value())
   Stake {
     painted: 1,
-    surplus: 100 * layout.bays_holding(traffic, overall.vehicle) - overall.share * layout.bays.size,
+    surplus: surplus_of(
+      layout.bays_holding(traffic, overall.vehicle),
+      layout.bays.size,
+      overall.share,
+    ),
     gain: denominator.mul(whole(layout.cars(traffic))).to_integer().sub(open_cars.to_integer()),
   }
 }

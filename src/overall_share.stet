@@ -7,7 +7,7 @@ part proofs/overall_share
 
 import big { Nat }
 import ./fraction {
-  Fraction, Ratio, added_up, are_equal, common_denominator, divide_exactly, is_more, ratio, whole,
+  Fraction, Ratio, added_up, are_equal, common_denominator, is_more, ratio, whole,
 }
 import ./traffic { Percent }
 
@@ -21,7 +21,7 @@ type Choice {
   cars: Nat,      // This is the average, times a denominator that all the stretches share.
   painted: Size,  // This counts stretches.
   holding: Size,
-  surplus: Int,  // This is how far `holding` is above the share, in hundredths of a bay.
+  surplus: Int,  // See `surplus_of`.
 }
 
 // All that a choice for the whole street is judged by.
@@ -71,6 +71,11 @@ pub spec fn are_best(stretches: [Options], share: Int, counts: [Size]) -> Bool {
         not ranks_above(standing(stretches, other), standing(stretches, counts))
       }
     }
+}
+
+// Returns how far the bays that hold the vehicle are above its share, in hundredths of a bay.
+pub fn surplus_of(holding: Size, bay_count: Size, share: Percent) -> Int {
+  100 * holding - share * bay_count
 }
 
 // Returns the number of bays for each stretch.
@@ -131,8 +136,7 @@ fn choices_for(options: Options, share: Percent, denominator: Nat) -> List<Choic
   proved require denominator.value() > 0
   claim is_by_count(result) and is_menu_for(options, share, denominator.value(), result)
 
-  open = options.open_cars
-  open_cars = open.numerator.mul(divide_exactly(denominator, open.denominator))
+  open_cars = options.open_cars.numerator_over(denominator)
   List.filled_by(options.most_holding.size, count => {
     holding = options.most_holding[count]
     Choice {
@@ -140,7 +144,7 @@ fn choices_for(options: Options, share: Percent, denominator: Nat) -> List<Choic
       cars: if count == 0 { open_cars } else { denominator.mul(whole(count)) },
       painted: if count == 0 { 0 } else { 1 },
       holding,
-      surplus: 100 * holding - share * count,
+      surplus: surplus_of(holding, count, share),
     }
   })
 }
