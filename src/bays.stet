@@ -1,7 +1,8 @@
 // Painted bays: laying them out along a stretch, and how they fill up.
+import ./arrivals { fill_space }
 import ./curb { Length }
 import ./fraction { Fraction, Ratio, are_equal }
-import ./outcomes { Outcomes, Possibility, empty, mean, one_of, parked }
+import ./outcomes { Outcomes, empty, mean, parked }
 import ./parking_rules { is_footprint }
 import ./scenes { Scene }
 import ./traffic { Percent, PositiveLength, Traffic, Vehicle, is_usable, room_needed }
@@ -122,7 +123,7 @@ pub fn Layout.fill(self, traffic: Traffic) -> Outcomes {
   filled
 }
 
-// A bay goes to the next vehicle that fits, and the rest of the bay is wasted.
+// What a vehicle leaves of its bay is wasted.
 fn fill_bay(traffic: Traffic, bay: Length) -> Outcomes {
   claim result.length == bay
   claim every scene in result.scenes {
@@ -135,13 +136,5 @@ fn fill_bay(traffic: Traffic, bay: Length) -> Outcomes {
     }
   }
 
-  arrivals = traffic.vehicles.filter(vehicle => traffic.fits(vehicle, bay)).map(vehicle => {
-    footprint = traffic.footprint(vehicle)
-    Possibility {
-      weight: vehicle.weight,
-      outcomes: parked(footprint).beside(empty(bay - footprint)),
-    }
-  })
-
-  if arrivals.is_empty() { empty(bay) } else { one_of(bay, arrivals) }
+  fill_space(traffic, bay, footprint => parked(footprint).beside(empty(bay - footprint)))
 }

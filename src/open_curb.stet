@@ -1,8 +1,9 @@
 // Parking with no bays. A car that stops in a gap splits it in two, and each part then fills up
 // like any other gap of its length. So each length is worked out once, from the shorter ones.
 import parallel
+import ./arrivals { fill_space }
 import ./curb { Length }
-import ./outcomes { Outcomes, Possibility, empty, one_of, parked }
+import ./outcomes { Outcomes, Possibility, one_of, parked }
 import ./parking_rules { is_settled }
 import ./traffic { Traffic }
 
@@ -34,22 +35,14 @@ pub fn fill_gaps(traffic: Traffic, longest: Length) -> List<Outcomes> {
   gaps
 }
 
-// Fills the gap whose length is `leftovers.size`. It goes to the next vehicle that fits.
+// Fills the gap whose length is `leftovers.size`.
 fn fill_gap(traffic: Traffic, leftovers: [Outcomes]) -> Outcomes {
   proved require is_by_length(leftovers)
   proved require every leftover in leftovers { always_settles(traffic, leftover, 1) }
   claim result.length == leftovers.size and always_settles(traffic, result, 0)
 
   length = leftovers.size
-  arrivals = traffic.vehicles.filter(vehicle => traffic.fits(vehicle, length)).map(vehicle => {
-    footprint = traffic.footprint(vehicle)
-    Possibility {
-      weight: vehicle.weight,
-      outcomes: parked(footprint).beside(leftovers[length - footprint]),
-    }
-  })
-
-  if arrivals.is_empty() { empty(length) } else { one_of(length, arrivals) }
+  fill_space(traffic, length, footprint => parked(footprint).beside(leftovers[length - footprint]))
 }
 
 // A driver who pulls up leaves the spare length in one piece, at whichever end.
