@@ -115,7 +115,7 @@ pub fn without_small_gains(street: Street, take best: List<Advice>) -> List<Advi
   total = total_of(wanted.map(advice => stake_of(street.traffic, overall, advice, denominator)))
   prove wanted == with_small_gains_open(street, best)
   proof total_decides(street, overall, denominator.value(), wanted)
-  prove tally_of(total) == tally(street.traffic, overall, denominator.value(), wanted)
+  prove exact(total) == total_stake(street.traffic, overall, denominator.value(), wanted)
   prove total.is_enough() == keeps_street_rules(street, overall, wanted)
   if total.is_enough() { return wanted }
 
@@ -183,7 +183,7 @@ fn with_fewer_small_gains(
   loop {
     invariant opens_only_small_gains(street, best, all_advice)
     invariant every advice in all_advice { has_whole_gain(street.traffic, advice, scale) }
-    invariant tally_of(total) == tally(street.traffic, overall, scale, all_advice)
+    invariant exact(total) == total_stake(street.traffic, overall, scale, all_advice)
     invariant if keeps_street_rules(street, overall, best) {
       keeps_street_rules(street, overall, all_advice)
     }
@@ -195,9 +195,9 @@ fn with_fewer_small_gains(
     prove all_advice[at] == best[at]
     proof total_without_decides(street, overall, scale, all_advice, at)
     total = total.minus(stakes[at])
-    prove suffices(tally_of(total))
+    prove suffices(exact(total))
     spec after = all_advice.with_item_at(at, as_left_open_for_gain(street, all_advice[at]))
-    prove tally_of(total) == tally(street.traffic, overall, scale, after)
+    prove exact(total) == total_stake(street.traffic, overall, scale, after)
     all_advice[at] = left_open_for_gain(all_advice[at], copy min_gain)
     prove all_advice == after
   }
@@ -215,7 +215,7 @@ fn with_fewer_small_gains(
     if is_small_gain(street, advice) {
       prove advice == best[at]
       prove small.has(at)
-      prove not suffices(Tally {
+      prove not suffices(ExactStake {
         painted: total.painted - stakes[at].painted,
         surplus: total.surplus - stakes[at].surplus,
         gain: total.gain.value() - stakes[at].gain.value(),

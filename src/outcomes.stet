@@ -20,7 +20,7 @@ pub type Outcomes {
   // Occupied and wasted lengths add up exactly to the curb.
   claim @occupied.value() + @wasted.value() == @length * @total.value()
   // The chances add up to 100%.
-  claim sum_of(@cases) == @total.value()
+  claim count_cases(@cases) == @total.value()
   claim @total.value() > 0
   // Each figure is counted from the scenes, so a claim about those is about what's reported.
   claim @scenes.size == @total.value()
@@ -35,7 +35,7 @@ pub type Weight = Size where it > 0
 
 pub data Possibility { weight: Weight, outcomes: Outcomes }
 
-spec fn sum_of(numbers: [Nat]) -> Int { numbers.sum(number => number.value()) }
+spec fn count_cases(cases: [Nat]) -> Int { cases.sum(count => count.value()) }
 
 spec fn cases_with(cases: [Nat], cars: Int) -> Int {
   if 0 <= cars < cases.size { cases[cars].value() } else { 0 }
@@ -82,7 +82,7 @@ pub fn parked(footprint: Length) -> Outcomes {
 
 // Adds `factor` times each of `cases` to `sums`, as cases that park `extra_cars` more cars.
 fn add_scaled(edit sums: List<Nat>, cases: [Nat], factor: Nat, extra_cars: Size) {
-  claim sum_of(sums) == sum_of(old sums) + factor.value() * sum_of(cases)
+  claim count_cases(sums) == count_cases(old sums) + factor.value() * count_cases(cases)
   claim sums.size == max(old sums.size, extra_cars + cases.size)
   claim every cars: Size {
     cases_with(sums, cars)
@@ -116,7 +116,7 @@ pub fn Outcomes.beside(self, other: Outcomes) -> Outcomes {
 
   var cases = List<Nat>()
   for cars, count in @cases {
-    invariant sum_of(cases) == sum_of(@cases[..cars]) * sum_of(other.cases)
+    invariant count_cases(cases) == count_cases(@cases[..cars]) * count_cases(other.cases)
 
     // The pairs that are counted so far are those with fewer than `cars` cars on this side.
     invariant every in_all: Size {
@@ -215,7 +215,7 @@ pub fn Outcomes.distribution(self) -> List<(Int, Fraction)> {
 
   var chances = List<(Int, Fraction)>()
   for cars, count in @cases {
-    invariant chances.sum(row => row.1.numerator.value()) == sum_of(@cases[..cars])
+    invariant chances.sum(row => row.1.numerator.value()) == count_cases(@cases[..cars])
 
     if not count.is_zero() { chances.push((cars, @per_case(count))) }
   }

@@ -22,9 +22,9 @@ pub fn write(street: Street, all_advice: [Advice], precision: Precision) -> Text
     text.add(share_line(street.traffic, all_advice, requirement))
   }
 
-  whole = total_cars(street.traffic, all_advice)
-  cars = precision.write(whole.recommended)
-  text.add("Cars: {cars}, against {precision.write(whole.open)} on open curb\n")
+  cars = total_cars(street.traffic, all_advice)
+  advised = precision.write(cars.recommended)
+  text.add("Cars: {advised}, against {precision.write(cars.open)} on open curb\n")
   text
 }
 

@@ -33,15 +33,15 @@ pub fn write(street: Street, all_advice: [Advice], precision: Precision) -> Text
 }
 
 fn street_section(street: Street, all_advice: [Advice], precision: Precision) -> Text {
-  whole = totals(street.traffic, all_advice)
+  sums = totals(street.traffic, all_advice)
   stretches = all_advice.size.with_noun("stretch", "stretches")
   parts = [
-    heading("Whole street: {stretches} ({meters(whole.open.length)} usable)"),
-    distribution_table(whole.open, precision),
+    heading("Whole street: {stretches} ({meters(sums.open.length)} usable)"),
+    distribution_table(sums.open, precision),
     averages_table([
       average_titles(),
-      averages("open curb", whole.open, precision),
-      averages("as recommended", whole.recommended, precision),
+      averages("open curb", sums.open, precision),
+      averages("as recommended", sums.recommended, precision),
     ]),
   ]
   parts.join("\n")

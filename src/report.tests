@@ -193,12 +193,12 @@ test "a reader can check the report's rows against each other" (
     followed.push(chosen)
   }
 
-  whole = tables[lengths.size]
+  totals_rows = tables[lengths.size]
   for column in 1..4 {
     open = tables[..lengths.size].sum(rows => number_in(rows[1][column]))
-    expect is_rounded(whole[1][column], open, lengths.size + 1)
+    expect is_rounded(totals_rows[1][column], open, lengths.size + 1)
     expect is_rounded(
-      whole[2][column],
+      totals_rows[2][column],
       followed.sum(row => number_in(row[column])),
       lengths.size + 1,
     )
@@ -232,13 +232,13 @@ test "every chance is printed once, beside its own number of cars" (
 ) {
   street = street_of(lengths, vans_need(20))
   all_advice = advise(street)
-  var whole = outcomes.empty(0)
-  for advice in all_advice { whole = whole.beside(advice.open) }
+  var combined = outcomes.empty(0)
+  for advice in all_advice { combined = combined.beside(advice.open) }
 
   report = write(street, all_advice, precision)
   tables = report.split_text("\n\n").filter(block => block.starts_with("Cars on open curb"))
   expect tables.map(table => chances_in(table))
-    == (all_advice.map(advice => advice.open) + [whole]).map(open => {
+    == (all_advice.map(advice => advice.open) + [combined]).map(open => {
       open.distribution().map(((cars, chance)) => {
         (cars, if precision is :exact { chance.exact_text() } else { percent(chance) })
       })

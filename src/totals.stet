@@ -51,9 +51,9 @@ spec fn usable_length(all_advice: [Advice]) -> Int {
   all_advice.sum(advice => advice.stretch.end - advice.stretch.start)
 }
 
-spec fn is_sum_of_open(whole: Outcomes, all_advice: [Advice]) -> Bool {
+spec fn is_sum_of_open(combined: Outcomes, all_advice: [Advice]) -> Bool {
   every measure: Measure {
-    are_equal(mean(whole, measure), open_sum(all_advice, measure))
+    are_equal(mean(combined, measure), open_sum(all_advice, measure))
   }
 }
 
@@ -61,8 +61,8 @@ pub spec fn open_sum(all_advice: [Advice], measure: Measure) -> Ratio {
   added_up(all_advice.map(advice => mean(advice.open, measure)))
 }
 
-spec fn parks_as_promised(traffic: Traffic, whole: Outcomes, all_advice: [Advice]) -> Bool {
-  are_equal(mean(whole, :cars), promised_sum(traffic, all_advice))
+spec fn parks_as_promised(traffic: Traffic, combined: Outcomes, all_advice: [Advice]) -> Bool {
+  are_equal(mean(combined, :cars), promised_sum(traffic, all_advice))
 }
 
 pub spec fn promised_sum(traffic: Traffic, all_advice: [Advice]) -> Ratio {

@@ -2,10 +2,10 @@
 part of min_gain
 
 // This is a Stake in whole numbers of any size.
-spec data Tally { painted: Int, surplus: Int, gain: Int }
+spec data ExactStake { painted: Int, surplus: Int, gain: Int }
 
-spec fn tally_of(stake: Stake) -> Tally {
-  Tally { painted: stake.painted, surplus: stake.surplus, gain: stake.gain.value() }
+spec fn exact(stake: Stake) -> ExactStake {
+  ExactStake { painted: stake.painted, surplus: stake.surplus, gain: stake.gain.value() }
 }
 
 spec fn painted_on(advice: Advice) -> Int {
@@ -33,15 +33,20 @@ spec fn has_whole_gain(traffic: Traffic, advice: Advice, scale: Int) -> Bool {
   are_equal(scaled, gain_on(traffic, advice))
 }
 
-spec fn tally(traffic: Traffic, overall: Requirement, scale: Int, all_advice: [Advice]) -> Tally {
-  Tally {
+spec fn total_stake(
+  traffic: Traffic,
+  overall: Requirement,
+  scale: Int,
+  all_advice: [Advice],
+) -> ExactStake {
+  ExactStake {
     painted: all_advice.sum(advice => painted_on(advice)),
     surplus: all_advice.sum(advice => surplus_on(traffic, overall, advice)),
     gain: all_advice.sum(advice => scaled_gain(traffic, advice, scale)),
   }
 }
 
-spec fn suffices(total: Tally) -> Bool {
+spec fn suffices(total: ExactStake) -> Bool {
   total.surplus >= 0 and (total.painted == 0 or total.gain > 0)
 }
 
@@ -101,9 +106,9 @@ proof fn surpluses_add_up(street: Street, overall: Requirement, all_advice: [Adv
 proof fn total_decides(street: Street, overall: Requirement, scale: Int, all_advice: [Advice]) {
   require scale > 0, every advice in all_advice { has_whole_gain(street.traffic, advice, scale) }
   claim keeps_street_rules(street, overall, all_advice)
-    == suffices(tally(street.traffic, overall, scale, all_advice))
+    == suffices(total_stake(street.traffic, overall, scale, all_advice))
 
-  total = tally(street.traffic, overall, scale, all_advice)
+  total = total_stake(street.traffic, overall, scale, all_advice)
   gains_add_up(street.traffic, scale, all_advice)
   surpluses_add_up(street, overall, all_advice)
   prove (total.painted == 0) == every advice in all_advice { layout_of(advice) is none }
@@ -122,9 +127,9 @@ proof fn total_without_decides(
   require 0 <= at < all_advice.size, street.policy.min_gain is not none
   require scale > 0, every advice in all_advice { has_whole_gain(street.traffic, advice, scale) }
 
-  spec total = tally(street.traffic, overall, scale, all_advice)
+  spec total = total_stake(street.traffic, overall, scale, all_advice)
   spec after = all_advice.with_item_at(at, as_left_open_for_gain(street, all_advice[at]))
-  claim tally(street.traffic, overall, scale, after) == Tally {
+  claim total_stake(street.traffic, overall, scale, after) == ExactStake {
     painted: total.painted - painted_on(all_advice[at]),
     surplus: total.surplus - surplus_on(street.traffic, overall, all_advice[at]),
     gain: total.gain - scaled_gain(street.traffic, all_advice[at], scale),
@@ -132,7 +137,7 @@ proof fn total_without_decides(
 
   claim has_whole_gain(street.traffic, as_left_open_for_gain(street, all_advice[at]), scale)
   claim keeps_street_rules(street, overall, after)
-    == suffices(tally(street.traffic, overall, scale, after))
+    == suffices(total_stake(street.traffic, overall, scale, after))
 
   prove has_whole_gain(street.traffic, as_left_open_for_gain(street, all_advice[at]), scale)
   total_decides(street, overall, scale, after)
