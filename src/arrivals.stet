@@ -11,9 +11,12 @@ pub inline fn fill_space(
   length: Length,
   taken_by: fn(Length) -> Outcomes,
 ) -> Outcomes {
-  arrivals = traffic.vehicles.filter(vehicle => traffic.fits(vehicle, length)).map(vehicle => {
+  fitting = traffic.vehicles.filter(vehicle => traffic.fits(vehicle, length))
+  if fitting.is_empty() { return empty(length) }
+
+  arrivals = fitting.map(vehicle => {
     Possibility { weight: vehicle.weight, outcomes: taken_by(traffic.footprint(vehicle)) }
   })
 
-  if arrivals.is_empty() { empty(length) } else { one_of(length, arrivals) }
+  one_of(length, arrivals)
 }

@@ -11,7 +11,7 @@ import ./fraction {
 import ./joint_advice { as_advised, is_worth_the_paint, standing }
 import ./outcomes { mean }
 import ./overall_share { meets_share, surplus_of }
-import ./street { Street }
+import ./street { Street, just_one_is_overall }
 import ./totals { open_sum, promised_cars, promised_sum, total_cars }
 import ./traffic { Traffic }
 
@@ -44,7 +44,7 @@ pub spec fn is_street_left_open(street: Street, kept: [Advice], all_advice: [Adv
   }
 }
 
-pub spec fn with_small_gains_open(street: Street, best: [Advice]) -> [Advice] {
+spec fn with_small_gains_open(street: Street, best: [Advice]) -> [Advice] {
   best.map(advice => if is_small_gain(street, advice) {
     as_left_open_for_gain(street, advice)
   } else {
@@ -52,7 +52,7 @@ pub spec fn with_small_gains_open(street: Street, best: [Advice]) -> [Advice] {
   })
 }
 
-pub spec fn opens_only_small_gains(street: Street, best: [Advice], all_advice: [Advice]) -> Bool {
+spec fn opens_only_small_gains(street: Street, best: [Advice], all_advice: [Advice]) -> Bool {
   all_advice.size == best.size and every at, advice in all_advice {
     advice == best[at]
       or (is_small_gain(street, best[at]) and advice == as_left_open_for_gain(street, best[at]))
@@ -84,18 +84,28 @@ pub spec fn needs_its_small_gains(
 }
 
 pub fn without_small_gains(street: Street, take best: List<Advice>) -> List<Advice> {
+  // Only small gains are left open.
   claim opens_only_small_gains(street, old best, result)
   claim if street.policy.min_gain is none { result == old best }
+
+  // They all are, if the street can do without them.
+  spec all_open = with_small_gains_open(street, old best)
+  claim if street.policy.overall_share() is none { result == all_open }
+  claim every overall in street.policy.requirements {
+    if overall.is_overall and keeps_street_rules(street, overall, all_open) { result == all_open }
+  }
+
+  // Otherwise the street still keeps its rules, and each that's painted is needed for that.
   claim if street.policy.overall_share() is some(overall) {
     (if keeps_street_rules(street, overall, old best) {
       keeps_street_rules(street, overall, result)
-    })
-      and needs_its_small_gains(street, overall, result)
-      and if keeps_street_rules(street, overall, with_small_gains_open(street, old best)) {
-        result == with_small_gains_open(street, old best)
-      }
-  } else {
-    result == with_small_gains_open(street, old best)
+    }) and needs_its_small_gains(street, overall, result)
+  }
+
+  prove every overall in street.policy.requirements {
+    if overall.is_overall { street.policy.overall_share() == overall }
+  } by {
+    if overall.is_overall { just_one_is_overall(street.policy.requirements, overall) }
   }
 
   prove if street.policy.min_gain is none {
@@ -112,7 +122,9 @@ pub fn without_small_gains(street: Street, take best: List<Advice>) -> List<Advi
 
   overall = street.policy.overall_share() else return wanted
   denominator = common_denominator(best.map(advice => advice.open.mean_cars()))
-  total = total_of(wanted.map(advice => stake_of(street.traffic, overall, advice, denominator)))
+  stakes = wanted.map(advice => stake_of(street.traffic, overall, advice, denominator))
+  total = total_of(stakes)
+  proof stakes_add_up(street.traffic, overall, denominator.value(), wanted, stakes)
   prove wanted == with_small_gains_open(street, best)
   proof total_decides(street, overall, denominator.value(), wanted)
   prove exact(total) == total_stake(street.traffic, overall, denominator.value(), wanted)
@@ -180,6 +192,7 @@ fn with_fewer_small_gains(
   stakes = all_advice.map(advice => stake_of(street.traffic, overall, advice, denominator))
   small = small_gains_in_order(street, all_advice, stakes)
   var total = total_of(stakes)
+  proof stakes_add_up(street.traffic, overall, scale, all_advice, stakes)
   loop {
     invariant opens_only_small_gains(street, best, all_advice)
     invariant every advice in all_advice { has_whole_gain(street.traffic, advice, scale) }

@@ -1,5 +1,5 @@
 // The program's input, once it has been read.
-import ./bays { Policy }
+import ./bays { Policy, Requirement }
 import ./curb { Curb, Length }
 import ./traffic { Traffic }
 
@@ -11,4 +11,12 @@ pub data Street { curbs: List<Curb>, traffic: Traffic, policy: Policy }
 // Returns 0 if driveways leave no stretch at all.
 pub fn Street.longest_stretch(self) -> Length {
   @curbs.flat_map(curb => curb.stretches()).map(stretch => stretch.length()).max() else 0
+}
+
+pub proof fn just_one_is_overall(requirements: [Requirement], overall: Requirement) {
+  require requirements.count(requirement => requirement.is_overall) <= 1
+  require requirements.has(overall), overall.is_overall
+  claim every other in requirements {
+    if other.is_overall { other == overall }
+  }
 }

@@ -4,18 +4,16 @@ import ./advice {
   Advice, advise_stretch, cannot_be_beaten, cites_min_gain, fills_open_curb, gains_less,
   is_justified, layout_of,
 }
-import ./bays { Requirement }
 import ./curb { Span }
 import ./joint_advice {
   advise_together, as_advised, is_best_plan, is_worth_the_paint, suits_each_stretch,
 }
 import ./min_gain {
   is_small_gain, is_street_left_open, keeps_street_rules, needs_its_small_gains,
-  open_curb_keeps_the_rules, open_unless_it_gains_enough, opens_only_small_gains, street_gains_less,
-  with_small_gains_open, without_small_gains,
+  open_curb_keeps_the_rules, open_unless_it_gains_enough, street_gains_less, without_small_gains,
 }
 import ./open_curb
-import ./street { Street }
+import ./street { Street, just_one_is_overall }
 
 spec fn stretches_of(all_advice: [Advice]) -> [Span] { all_advice.map(advice => advice.stretch) }
 
@@ -49,22 +47,8 @@ pub fn advise(street: Street) -> List<Advice> {
     }
   }
 
-  // First, only small gains are left open.
-  claim if advise_for_most_cars(street) returns best
-      and without_small_gains(street, best) returns kept {
-    opens_only_small_gains(street, best, kept)
-  }
-
-  // They all are, if the street can do without them.
-  claim if advise_for_most_cars(street) returns best
-      and without_small_gains(street, best) returns kept {
-    all_open = with_small_gains_open(street, best)
-    every overall in street.policy.requirements {
-      if overall.is_overall and keeps_street_rules(street, overall, all_open) { kept == all_open }
-    }
-  }
-
-  // Then the rest are left open, just when the whole street would gain too little.
+  // `without_small_gains` says which small gains are left open. The other stretches are then left
+  // open just when the whole street would gain too little.
   claim if advise_for_most_cars(street) returns best
       and without_small_gains(street, best) returns kept {
     if street_gains_less(street, kept) {
@@ -151,12 +135,4 @@ fn advise_separately(street: Street) -> List<Advice> {
   }
 
   all_advice
-}
-
-proof fn just_one_is_overall(requirements: [Requirement], overall: Requirement) {
-  require requirements.count(requirement => requirement.is_overall) <= 1
-  require requirements.has(overall), overall.is_overall
-  claim every other in requirements {
-    if other.is_overall { other == overall }
-  }
 }

@@ -64,6 +64,31 @@ proof fn gain_is_whole(traffic: Traffic, advice: Advice, scale: Int, scaled_open
   prove gain.denominator == open.denominator
 }
 
+proof fn stakes_add_up(
+  traffic: Traffic,
+  overall: Requirement,
+  scale: Int,
+  all_advice: [Advice],
+  stakes: [Stake],
+) {
+  require stakes.size == all_advice.size
+  require every at, stake in stakes {
+    stake.painted == painted_on(all_advice[at])
+      and stake.surplus == surplus_on(traffic, overall, all_advice[at])
+      and stake.gain.value() == scaled_gain(traffic, all_advice[at], scale)
+  }
+
+  claim total_stake(traffic, overall, scale, all_advice) == ExactStake {
+    painted: stakes.sum(stake => stake.painted),
+    surplus: stakes.sum(stake => stake.surplus),
+    gain: stakes.sum(stake => stake.gain.value()),
+  }
+
+  if stakes.size > 0 {
+    stakes_add_up(traffic, overall, scale, all_advice[..stakes.size - 1], stakes[..stakes.size - 1])
+  }
+}
+
 proof fn gains_add_up(traffic: Traffic, scale: Int, all_advice: [Advice]) {
   require scale > 0, every advice in all_advice { has_whole_gain(traffic, advice, scale) }
   claim are_equal(
