@@ -1,17 +1,19 @@
 #!/bin/sh
 # Tests that the built program, $PROGRAM, plans 100 stretches of up to 60 m in under 10 seconds,
 # with the example's traffic and an overall share.
+#
+# The 10 seconds are for the optimized build, which `stet test --thorough --scripts` uses. Without
+# --thorough, the build is slower, and this can time out while other scripts share the cores.
 set -eu
+. "$(dirname "$0")/helpers.sh"
 
 # Prints a street with an overall share of $1 percent, and a curb for each length after that.
 street() {
-  grep -v -e '^curb' -e '^driveway' -e '^require' "$(dirname "$0")/../examples/mill-lane.txt"
+  town | grep -v '^require'
   echo "require van $1% overall"
   shift
-  for length in "$@"; do echo "curb $length Block"; done
+  curbs "$@"
 }
-
-times_over() { for _ in $(seq "$1"); do echo "$2"; done; }
 
 meets_share() {
   tail -n 1 out | awk -v share="$1" '{ exit !($7 == "of" && 100 * $6 >= share * $8) }'

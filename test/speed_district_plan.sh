@@ -1,15 +1,8 @@
 #!/bin/sh
 # Tests that the built program, $PROGRAM, prints the plan for a district in under 10 seconds, with
-# the example's traffic, bays and share.
+# the example's traffic, bays and share. It checks each plan's totals too.
 set -eu
-
-# Prints a street with a curb for each length.
-street() {
-  grep -v -e '^curb' -e '^driveway' "$(dirname "$0")/../examples/mill-lane.txt"
-  for length in "$@"; do echo "curb $length Block"; done
-}
-
-times_over() { for _ in $(seq "$1"); do echo "$2"; done; }
+. "$(dirname "$0")/helpers.sh"
 
 # Plans the file street, with any options after $1, which says what it is.
 plan() {
@@ -23,7 +16,7 @@ plan() {
 district() {
   last_line=$1
   shift
-  street "$@" > street
+  { town; curbs "$@"; } > street
   plan "$# curbs"
   grep -qxF "$last_line" out
   plan "$# curbs, with --exact" --exact
@@ -38,7 +31,7 @@ district 'Cars: 3260.05, against 3018.42 on open curb' $(times_over 2 "$(seq 200
 district 'Cars: 6850.07, against 6544.50 on open curb' $(times_over 77 "$(seq 12 50)")
 
 # Each of these gains under 2 cars, though together they would gain hundreds.
-{ street $(times_over 300 100m); echo 'min-gain 2'; } > street
+{ town; curbs $(times_over 300 100m); echo 'min-gain 2'; } > street
 plan '300 curbs that gain too little'
 {
   times_over 300 'Block: 0 m to 100 m: leave open'
@@ -47,9 +40,6 @@ plan '300 curbs that gain too little'
 } | diff - out
 
 # Or one curb may have all of the stretches.
-{
-  street 99000m
-  for house in $(seq 0 2999); do echo "driveway $((house * 33 + 29))m $((house * 33 + 33))m"; done
-} > street
+{ town; row_of_houses 3000; } > street
 plan 'a curb with 3000 driveways'
 grep -q '^Cars: 15000.00, ' out
