@@ -25,7 +25,10 @@ pub fn fill_gaps(traffic: Traffic, longest: Length) -> List<Outcomes> {
   // `leftovers[n]` is how n half meters end up, if they're what a vehicle left of its gap.
   var gaps = List<Outcomes>(), leftovers = List<Outcomes>()
   for length in 0..=longest {
+    // No gap so far has room for another vehicle.
     invariant every gap in gaps { always_settles(traffic, gap, 0) }
+
+    // Nor has any leftover, on either side of the vehicle that left it.
     invariant every leftover in leftovers { always_settles(traffic, leftover, 1) }
 
     gaps.push(fill_gap(traffic, leftovers))

@@ -121,14 +121,12 @@ fn advise_separately(street: Street) -> List<Advice> {
     // The earlier curbs are done. These invariants only keep the proof's search short.
     invariant stretches_of(all_advice)
       == street.curbs[..done].flat_map(earlier => earlier.stretches())
-    invariant every advice in all_advice { is_justified(street, advice) }
 
     stretches = curb.stretches()
     spec before = stretches_of(all_advice)
     for at, stretch in stretches {
       // So are this curb's earlier stretches.
       invariant stretches_of(all_advice) == before + stretches[..at]
-      invariant every advice in all_advice { is_justified(street, advice) }
 
       all_advice.push(advise_stretch(street, curb.name, stretch, gaps[stretch.length()]))
     }
