@@ -29,7 +29,7 @@ There are none.
     and before any figures are worked out.
 11. A `#` followed by a digit is never dropped from a curb's name, unless it's in a comment that
     another `#` began.
-12. No accepted name holds a keyword with a number after it, as README.md defines those.
+12. No accepted name holds a keyword with a number after it, as "Curb names" defines those.
 
 ## Other rules
 
@@ -51,6 +51,8 @@ There are none.
 - With no overall share, the mixed layout wins a tie with bays of one length.
 - Curb that's left over from a mixed layout lengthens its shortest bays, where that lets another
   kind of vehicle use them.
+- With an overall share, a stretch's bays are as short as its numbers of bays and its ordinary
+  shares allow, before leftover curb lengthens them.
 - An overall share of 0% breaks ties as any other does. In a tie, an open stretch has no bays.
 - When small gains are left open one at a time, the next of those that the street can spare is the
   one whose bays add least to the overall share (those that hold its vehicle, less the share of them
@@ -65,13 +67,32 @@ There are none.
 - A `require` line comes after its vehicle, and a vehicle has one share at most, of either kind.
   Only `overall`, in lower case, may follow a share's percentage.
 - Driveways may overlap and come in any order. One that runs past the end of its curb is refused.
-- Unicode's other spaces count only within a curb's name, so one can't part the name from the
-  length. They're its White_Space characters, which leave out the zero-width ones. A name that has
-  nothing else is missing.
+- The refusal of a stretch that's too long gives the first one's length, and the line of its `curb`.
+
+### Curb names
+
+- A name starts after the curb's length and a space. Any `#` that doesn't start a label in it starts
+  a comment, so `curb 29m Lot #B` is named "Lot". Only 0 to 9 count as digits.
+- Within a name, every Unicode space counts as a plain one, and is printed as one. Those are its
+  White_Space characters, which leave out the zero-width ones. A name that has nothing else is
+  missing. Elsewhere only a plain space or a tab counts, so a no-break space can't part the name
+  from the length.
+- The keywords are the eight words that begin lines, and `driveways`, in any mix of capitals. One
+  counts whatever comes before it, as in `Mill Lanecurb 20m`, but not if a letter from A to Z
+  directly follows it, as in `Bayshore Road 2`. A number is a run of digits that doesn't directly
+  follow `#`.
 - If a name has several keywords, its refusal names the nearest one before the first number that
-  follows any of them. Only the digits from 0 to 9 make a number.
+  follows any of them.
+- A unit counts with a label after it, as in `curb 61 m#1`, but `curb 14 M Street` is valid. A
+  number of meters is a digit, then any digits, `.`, `,` or `/`, and then `m`. So `curb 61 1/2m Oak`
+  is refused, and `curb 22 5th Avenue` is valid.
 
 ### Printing
 
 - Printed numbers have two places, and a tie rounds to the even digit, so that the printed lengths
   add up too. A chance is never rounded to 0% or 100%, and chances below 0.01% share a row.
+- With an overall share, a stretch's table has the layout that was chosen for it, if any, in place
+  of the mix. That share's column never says "too few", and the report ends with the street's count
+  of bays for it.
+- The plan numbers its bays through the whole street, and counts them all for each required share.
+  Of equally long vehicles, "holds" names the first that's listed.

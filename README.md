@@ -100,10 +100,8 @@ That prints:
     Bays for van (20%): 1 of 5
     Cars: 9.02, against 8.28 on open curb
 
-Bays run end to end from the start of their stretch, longest first. They're measured from the start
-of their curb, and numbered through the whole street. "Holds" names the longest vehicle that fits
-with its maneuvering space, or the first listed of equally long ones. Each required share has a line
-that counts the whole street's bays.
+Bays run end to end from the start of their stretch, longest first, and are measured from the start
+of their curb. "Holds" names the longest vehicle that fits with its maneuvering space.
 
 With `--exact`, the report or the plan has fractions in place of rounded numbers. With no file, the
 program reads standard input. It exits with 1 for a mistake in the street, 2 for a wrong option or a
@@ -111,24 +109,18 @@ file that it can't read, and 3 if it can't write its output.
 
 ## Describing your own street
 
-| Line | What it says |
-|-|-|
-| `vehicle van 12 15` | A kind of vehicle has this name, length and weight. The weight says how common it is, as a percentage or a count. |
-| `maneuver 2` | Each vehicle needs this much space beyond its own length. |
-| `pull-up 40%` | These drivers pull up to a neighbor, and the rest stop anywhere in a gap. |
-| `bays 5.5m 7m` | Bays of these lengths may be painted. |
-| `require van 20%` | At least this share of each stretch's bays, rounded up, must hold a van. |
-| `curb 61m Mill Lane` | A curb has this length and name. |
-| `driveway 29m 33.5m` | A driveway starts and ends here, along the curb above. |
-| `min-gain 0.25` | Bays that gain fewer cars than this aren't worth painting. |
+A `vehicle` line gives a name, a length and a weight, such as a percentage or a count. Each vehicle
+needs the `maneuver` length beyond its own. The `pull-up` share of drivers pull up to a neighbor,
+and the rest stop anywhere in a gap. `bays` lists the lengths that may be painted, and `require`
+gives the share of each stretch's bays, rounded up, that must hold a vehicle. A `curb` has a length
+and a name, and a `driveway` has a start and an end along the curb above it.
 
 **A plain length is in half meters,** so `9` is the same as `4.5m`. Every kind of line is needed
-except `driveway` and `min-gain`, and all but `maneuver`, `pull-up` and `min-gain` can be repeated.
-To require nothing, write `require van 0%`. A `#` starts a comment, except as "Curb names" says.
+except `driveway` and `min-gain` (see below), and all but `maneuver`, `pull-up` and `min-gain` can
+be repeated. To require nothing, write `require van 0%`. A `#` starts a comment, except in a curb's
+label (see below).
 
 **A stretch may be 1000 m long at most,** though a curb may be any length if driveways break it up.
-The refusal gives the first such stretch's length and the line of its `curb`, unless there's another
-mistake to report.
 
 ### What to watch for
 
@@ -165,10 +157,6 @@ The stretches are then advised together. Of the choices that meet every share, t
 3. then the most bays that hold the overall share's vehicle;
 4. then more bays on the first stretch where the numbers of bays differ.
 
-Each stretch's bays are as short as those counts and its ordinary shares allow, and leftover curb
-then lengthens them. The report shows that layout in place of the mix, never says "too few" of the
-overall share, and ends with the street's count of bays for it.
-
 **It's the street that has to beat open curb,** so a stretch may be painted though it gains nothing
 or loses. The report then says "for the overall share". Other stretches rely on those bays, so
 painting only part of the advice may not meet the share.
@@ -196,23 +184,16 @@ chosen to suit other stretches.
 
 ### Curb names
 
-A name starts after the curb's length and a space, and takes the rest of its line. Within it, every
-Unicode space counts as a plain one, and is printed as one. A `#` that's directly followed by a
-digit from 0 to 9 starts a label, which is part of the name. So `curb 29m Block #1 # north side` is
-named "Block #1", and `curb 29m Lot #B` is named "Lot".
+A name takes the rest of its line. A `#` with a digit directly after it starts a label, which is
+part of the name, so `curb 29m Block #1 # north side` is named "Block #1".
 
-A name could swallow another line, or part of its own length, so three kinds are refused.
+A name could swallow another line, or part of its own length, so two kinds are refused. NOTES.md has
+the exact rules.
 
 - A name can't hold a keyword with a number anywhere after it, as `Mill Lane (driveway 29m 33.5m)`
-  and `Mill Lanecurb 20m Oak Road` do. The keywords are the eight words that begin lines, and
-  `driveways`, in any mix of capitals. One counts whatever comes before it, but not if a letter from
-  A to Z directly follows it. A number is a run of digits that doesn't directly follow `#`. So
-  `Bayshore Road 2` and `north curb #12` are valid.
-- After a plain length, a name can't start with a lower-case unit, as in `curb 61 m Mill Lane` or
-  `curb 61 m#1`. `curb 14 M Street` is valid.
-- After a plain length, a name can't start with a number of meters, which is a digit, then any
-  digits, `.`, `,` or `/`, and then `m`. So `curb 1 200m Long Road` is refused, and
-  `curb 22 5th Avenue` is valid.
+  does. Write such a number as a label, as in `north curb #12`.
+- After a plain length, a name can't start with a lower-case unit or a number of meters, as in
+  `curb 61 m Mill Lane` or `curb 1 200m Long Road`.
 
 ## Time and memory
 
@@ -246,83 +227,59 @@ The proofs cover every street, but say nothing of a run that doesn't finish. The
 
 It's proved that a street with no other mistake is refused just when a stretch is longer than
 1000 m, and is otherwise left as it was read. It's proved that no accepted name holds a keyword with
-a number after it, and that this check refuses no other name.
-
-The rest is only tested, including labels, spaces, the other checks on names, and which mistake a
-refusal names. Generated streets are written out and read back.
+a number after it, and that this check refuses no other name. The rest of reading is only tested.
 
 ### Stretches, chances and totals
 
 These rules are proved.
 
-- The stretches are exactly the curb that isn't driveway, none overlaps another, and each gets its
-  own advice.
-- Every chance and average is counted from a list of cases, and the chances add up to exactly 100%.
-  In each case the occupied and wasted lengths add up exactly to the stretch, and in the totals to
-  the sum of the stretches.
-- In every case on open curb, each vehicle has its length and its maneuvering space to itself,
-  inside the stretch, and no more would fit. The proof sets out a case's gaps and vehicles in turn,
-  and doesn't follow where each driver stopped.
-- A layout's bays fit their stretch. Each bay that some vehicle fits has just one, with its
-  maneuvering space inside the bay, and the others have none. The layout's average number of cars is
-  the one that the advice went by.
-- The street's average cars are the sum of the stretches', on open curb and as recommended, in the
-  report and the plan alike. So are its occupied and wasted lengths on open curb.
+- The stretches are exactly the curb that isn't driveway, and each gets its own advice.
+- Every chance and average is counted from the cases, and the chances add up to exactly 100%.
+  Occupied and wasted lengths add up exactly to the stretch in each case, and to all the stretches
+  in the totals.
+- On open curb, each vehicle has its length and its maneuvering space to itself, inside the stretch,
+  and no more would fit. The proof doesn't follow where each driver stopped.
+- A layout's bays fit their stretch. Each usable bay has just one vehicle, with its maneuvering
+  space, and the advice goes by that number of cars.
+- The street's average cars are the sum of the stretches', in the report and the plan alike. So are
+  its lengths on open curb.
 
-The chances on open curb are only tested. They're compared with a model that parks one car at a time
-(up to 21 m), with one that splits gaps (up to 150 m), with averages that are worked out another way
-at 362.5 m, and with Flory's result for pairs on a chain. The street's chances, a bay's occupied
-length, and the street's lengths as recommended are only tested too.
+That the chances and averages are the true ones is only tested, against slower models and cases
+worked by hand. So is the sum of the lengths as recommended.
 
 ### Choosing bays
 
-These rules are proved.
+These rules are proved, though `min-gain` may then give up the best choice.
 
-- A layout is recommended only if its bays have the chosen lengths, can all be used, and meet each
-  ordinary share.
-- With no overall share, a recommended layout parks more than open curb. Of all the layouts of the
-  chosen lengths that fit and meet the shares, the mix has the most usable bays, and none parks more
-  than the advice.
-- With an overall share, the recommended bays meet it, and a street that's painted parks more than
-  open curb. No other choice of open curb or usable bays of the chosen lengths that meets every
-  share parks more, and ties go by the order above.
+- Recommended bays have the chosen lengths, can all be used, and meet every share.
+- They park more than open curb, on each stretch or, with an overall share, on the whole street.
+- No other choice of open curb or usable bays of the chosen lengths that meets every share parks
+  more. With an overall share, ties go by the order above.
 
-Where `min-gain` has left a stretch open, other bays may park more, but the rest of those rules
-still hold.
-
-It's only tested which of two equally good layouts wins with no overall share, how leftover curb
-lengthens bays, and which lengths the bays get with an overall share. That advice is compared with a
-model that tries every choice, on up to four stretches of up to 24 m.
+Ties with no overall share are only tested, and so is which lengths the bays get once their numbers
+are chosen. A model that tries every choice checks short streets.
 
 ### Small gains
 
 These rules are proved.
 
 - If anything is painted, the whole street gains at least `min-gain`.
-- `min-gain` changes the advice only by leaving open stretches that gain less than it, and then
-  every other stretch, just when the street would gain less than it. No other stretch is marked as
-  gaining less, and one that was already open keeps its reason.
-- With no overall share, every stretch that gains less is left open. With one, they all are if the
-  street then still meets the share, and beats open curb or has no bays. If not, leaving open any
-  one that stays painted would break one of those two rules.
+- `min-gain` only leaves open stretches that gain less than it, and then every other stretch, just
+  when the street would gain less. No other stretch is marked as gaining less.
+- Every small gain is left open, unless the street would then miss an overall share, or be painted
+  without beating open curb. In that case, each one that stays painted is needed for one of those.
 
-The order in which they're left open is only tested, on a few examples, and it doesn't always paint
-the fewest stretches possible. Which bays are marked "for the overall share" is only tested too.
+The order in which they're left open is only tested, and it doesn't always paint the fewest
+stretches possible. Which bays are marked "for the overall share" is only tested too.
 
 ### The report and the plan
 
-It's proved that the positions that are worked out for the plan are exactly the recommended bays,
-end to end from the start of their stretch. Each lies inside its stretch, and none overlaps another.
-
-Rounding and printing are only tested. That includes each stretch's name, the row for each bay
-length, the bays' order and numbers, what each holds, and the counts for each share. Generated
-reports and plans are read back, and checked against each other.
+It's proved that the plan's positions are worked out for exactly the recommended bays, inside their
+stretch and with no overlap. Rounding and printing are only tested, by reading generated reports and
+plans back.
 
 ### Running
 
-It's only tested that a run doesn't panic, that a slow one warns, and that the optimized build takes
-under 10 s for 100 stretches of up to 60 m with an overall share. Without one, so does the plan for
-300 stretches of 100 m, or 3,000 of up to 29 m.
-
-Three things are checked on every run: dividing by a common factor leaves no remainder, a share is
-only required for a vehicle in the mix, and no more than one share is overall.
+It's only tested that a run doesn't panic, that a slow one warns, and that districts are quick
+enough. Every run checks that exact division leaves no remainder, that each share is for a listed
+vehicle, and that at most one is overall.
